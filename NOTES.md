@@ -1,0 +1,14 @@
+# Notes
+
+## Open questions about the spec
+- **Which widths are "machine integers"?** Every width from 1 to 64 bits. There are no 128-bit words.
+- **What does the real operation produce for a zero divisor?** No word, as on a machine that traps. The outcome says `may_be_undefined`.
+- **And for a shift by the width or more?** Some machines mask the count and others shift every bit out, so the range covers every count from 0 to the width. The outcome says `may_be_undefined`.
+- **Does "narrows" mean fewer words, or a subset?** Fewer words. The two differ when the words that are left lie at both ends of the old range. After `x != 5`, assuming `x < 10` gives 0 to 9, which has 5 again. The only subset would be the old range, and a checker would learn nothing from the bounds test.
+
+## Rules that must always hold
+1. No operation leaves out a word that the real operation could produce.
+2. Overflow is called impossible only when it is. So is a zero divisor, or a shift that's too far.
+3. Joining two ranges gives the shortest stretch that covers both. A tie goes to the one whose first word is lower, so the order of the two never matters.
+4. Assuming a comparison never loses a pair of words for which it holds, and never makes a side longer.
+5. The bounds of a range, signed or unsigned, are the least and greatest values that it holds.
