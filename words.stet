@@ -1,0 +1,70 @@
+// Single words: how many there are of a width, and which number each one stands for.
+
+// The number of bits in a word.
+pub type Width = Int where 1 <= it <= 64
+
+// How a word is read as a number. A signed word is in two's complement.
+pub type Reading = unsigned | signed
+
+// The number of words of a width, which is the distance around the circle.
+pub fn word_count(width: Width) -> i128 {
+  claim result == 1 << width
+
+  i128(max_word(width)) + 1
+}
+
+// The word that has every bit set.
+pub fn max_word(width: Width) -> u64 {
+  claim result == (1 << width) - 1
+
+  u64.max_value() >> (64 - width)
+}
+
+// The word that's left when a number is cut down to a width.
+pub fn wrap(number: i128, width: Width) -> u64 {
+  claim result == word_of(number, width)
+
+  u64.wrap(number) & max_word(width)
+}
+
+pub fn least_number(width: Width, reading: Reading) -> i128 {
+  claim fits(result, width, reading) and not fits(result - 1, width, reading)
+
+  greatest_number(width, reading) - max_word(width)
+}
+
+pub fn greatest_number(width: Width, reading: Reading) -> i128 {
+  claim fits(result, width, reading) and not fits(result + 1, width, reading)
+
+  match reading {
+    :unsigned => max_word(width)
+    :signed => max_word(width) >> 1
+  }
+}
+
+// The number that a word stands for.
+pub fn read_word(word: u64, width: Width, reading: Reading) -> i128 {
+  claim result == number_of(word, width, reading)
+
+  if word > greatest_number(width, reading) { word - word_count(width) } else { word }
+}
+
+// The package's claims describe the real operations by these three definitions, in exact numbers.
+
+pub spec fn word_of(number: Int, width: Width) -> Int {
+  claim 0 <= result < 1 << width
+
+  number.floor_mod(1 << width)
+}
+
+pub spec fn number_of(word: Int, width: Width, reading: Reading) -> Int {
+  if reading is :signed and 2 * word >= 1 << width { word - (1 << width) } else { word }
+}
+
+// An operation overflows if its exact result doesn't fit.
+pub spec fn fits(number: Int, width: Width, reading: Reading) -> Bool {
+  match reading {
+    :unsigned => 0 <= number < 1 << width
+    :signed => -(1 << width) <= 2 * number < 1 << width
+  }
+}
