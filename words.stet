@@ -44,6 +44,7 @@ pub fn greatest_number(width: Width, reading: Reading) -> i128 {
 
 // The number that a word stands for.
 pub fn read_word(word: u64, width: Width, reading: Reading) -> i128 {
+  require word <= max_word(width)
   claim result == number_of(word, width, reading)
 
   if word > greatest_number(width, reading) { word - word_count(width) } else { word }

@@ -1,0 +1,6 @@
+// Intervals of exact numbers, which don't wrap. A range is cut into these to be worked on.
+
+// The numbers from low to high, including both.
+pub data Interval { low: i128, high: i128 } where low <= high
+
+pub spec fn Interval.holds(self, number: Int) -> Bool { @low <= number <= @high }

@@ -1,0 +1,44 @@
+import wordrange { Interval, Range, Reading }
+import ./model { all_ranges, to_number, to_word }
+
+test "a small range has exactly its words" {
+  width = each(1..=4)
+  for listed in all_ranges(width) {
+    (range, words) = (listed.range, listed.words)
+    for word in u64(0)..20 { expect range.has(word) == words.has(word) }
+    expect range.size() == words.size
+    expect range.is_empty() == words.is_empty()
+    expect range.is_full() == (words.size == 1 << width)
+    expect range.ends() == words.last().map(last => (words[0], last))
+    expect range.only_word() == if words.size == 1 { words.first() } else { none }
+  }
+}
+
+test "a small range's bounds are its least and greatest numbers" {
+  (width, reading) = (each(1..=4), each(Reading.all))
+  for listed in all_ranges(width) {
+    numbers = listed.words.map(word => to_number(word, width, reading))
+    expect listed.range.bounds(reading)?.low == numbers.min()
+    expect listed.range.bounds(reading)?.high == numbers.max()
+  }
+}
+
+test "a range of numbers has exactly the words that they wrap to" {
+  for low in -20..20 {
+    for size in 1..12 {
+      words = List.filled_by(size, step => to_word(low + step, 3))
+      range = Range.of_numbers(3, low, low + size - 1)
+      for word in u64(0)..8 { expect range.has(word) == words.has(word) }
+    }
+  }
+}
+
+test "the full range is the same wherever it starts" {
+  expect Range(8, 7, 6) == Range.full(8)
+  expect Range.of_numbers(64, i128.min_value(), i128.max_value()) == Range.full(64)
+  expect Range.full(64).size() == i128(1) << 64
+  expect Range.full(64).bounds(:signed) == Interval { low: Int.min_value(), high: Int.max_value() }
+}
+
+expect Range.constant(64, -1).only_word() == u64.max_value()
+expect "{Range.of_numbers(8, -6, 5)} {Range.empty(8)}" == "[250, 5] empty"
