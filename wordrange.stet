@@ -6,6 +6,8 @@
 
 pub module
 
+part sets
+
 import ./interval
 import ./words {
   fits, greatest_number, least_number, max_word, number_of, read_word, word_count, word_of, wrap,

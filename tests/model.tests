@@ -24,3 +24,9 @@ pub fn to_number(word: u64, width: Width, reading: Reading) -> i128 {
 }
 
 pub fn to_word(number: i128, width: Width) -> u64 { u64(number.floor_mod(i128(1) << width)) }
+
+// The first of all_ranges that has the words, which is the best answer that there could be.
+pub fn shortest_cover(all: [Listed], words: [u64]) -> Range {
+  found = all.first_where(listed => words.all(word => listed.words.has(word)))
+  found?.range else panic("the full range has every word")
+}

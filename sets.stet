@@ -1,0 +1,87 @@
+// Ranges as sets of words: covering, joining and meeting.
+
+part of wordrange
+
+// Whether it has every word that the other range has.
+pub fn Range.covers(self, other: Range) -> Bool {
+  require @width == other.width
+  claim result == every word: u64 {
+    if other.holds(word) { @holds(word) }
+  }
+
+  // If any word is missing, then one of these two is.
+  prove other.is_empty() or other.holds(other.first)
+  prove @is_full() or not @holds(wrap(@last + 1, @width))
+
+  if other.is_empty() or @is_full() { return true }
+  @has_words and @steps_to(other.first) <= @steps_to(other.last) <= @steps_to(@last)
+}
+
+// The shortest range that covers both. Of two that tie, it's the one whose first word is lower.
+pub fn Range.join(self, other: Range) -> Range {
+  require @width == other.width
+  claim result.width == @width
+  claim every word: u64 {
+    if @holds(word) or other.holds(word) { result.holds(word) }
+  }
+
+  claim every rival: Range {
+    if rival.width == @width and rival.covers(self) and rival.covers(other) {
+      result.is_or_beats(rival)
+    }
+  }
+
+  if @is_empty() { return other }
+  if other.is_empty() { return self }
+  shorter(@stretched_over(other), other.stretched_over(self))
+}
+
+// The shortest range that has all the words that are in both, with the same rule for ties as join.
+// If the two overlap at both ends, that's the shorter of them, which has other words too.
+pub fn Range.meet(self, other: Range) -> Range {
+  require @width == other.width
+  claim result.width == @width
+  claim every word: u64 {
+    if @holds(word) and other.holds(word) { result.holds(word) }
+  }
+
+  claim result.is_or_beats(self) and result.is_or_beats(other)
+
+  if @is_empty() or other.is_empty() { return Range.empty(@width) }
+  match (other.has(@first), @has(other.first)) {
+    (true, true) => shorter(self, other)
+    (true, false) => @stopped_at(other.last)
+    (false, true) => other.stopped_at(@last)
+    (false, false) => Range.empty(@width)
+  }
+}
+
+// How far a word is from the first one, going up around the circle.
+fn Range.steps_to(self, word: u64) -> u64 {
+  proved require word < 1 << @width
+  claim result == if word >= @first { word - @first } else { word - @first + (1 << @width) }
+
+  (word -% @first) & max_word(@width)
+}
+
+// The shortest range that starts where this one does, and covers both.
+fn Range.stretched_over(self, other: Range) -> Range {
+  proved require @width == other.width
+
+  if @steps_to(other.first) > @steps_to(other.last) { return Range.full(@width) }
+  if @has(other.last) { self } else { Range(@width, @first, other.last) }
+}
+
+// The range up to a word, or all of it if the word is outside.
+fn Range.stopped_at(self, word: u64) -> Range {
+  if @has(word) { Range(@width, @first, word) } else { self }
+}
+
+fn shorter(a: Range, b: Range) -> Range {
+  if (a.steps_to(a.last), a.first) <= (b.steps_to(b.last), b.first) { a } else { b }
+}
+
+// The rule for choosing between ranges: fewer words win, and then the lower first word.
+pub spec fn Range.is_or_beats(self, rival: Range) -> Bool {
+  self == rival or @size() < rival.size() or (@size() == rival.size() and @first < rival.first)
+}

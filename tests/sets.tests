@@ -1,0 +1,32 @@
+import wordrange { Range }
+import ./model { all_ranges, shortest_cover }
+
+test "covers, join and meet agree with a search of all small ranges" {
+  all = all_ranges(each(1..=3))
+  for a in all {
+    for b in all {
+      expect a.range.covers(b.range) == b.words.all(word => a.words.has(word))
+      expect a.range.join(b.range) == shortest_cover(all, a.words + b.words)
+      expect a.range.meet(b.range) == shortest_cover(all, a.words.filter(word => b.words.has(word)))
+    }
+  }
+}
+
+test "a join goes over whichever seam makes it shorter" {
+  expect Range(8, 1, 2).join(Range(8, 250, 251)) == Range(8, 250, 2)
+  expect Range(8, 120, 121).join(Range(8, 130, 131)) == Range(8, 120, 131)
+}
+
+test "opposite words are joined from the lower one, in either order" {
+  width = each(2..=64)
+  (low, high) = (u64(1), (u64(1) << (width - 1)) + 1)
+  (a, b) = (Range.constant(width, low), Range.constant(width, high))
+  expect a.join(b) == Range(width, low, high)
+  expect b.join(a) == Range(width, low, high)
+}
+
+test "ranges that overlap at both ends join to everything, and meet in the shorter" {
+  (a, b) = (Range(8, 0, 200), Range(8, 190, 10))
+  expect a.join(b).is_full()
+  expect a.meet(b) == b
+}
