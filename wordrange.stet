@@ -6,9 +6,10 @@
 
 pub module
 
-part sets
+part arithmetic, seams, sets
 
 import ./interval
+import ./lemmas { sums_wrap_alike, whole_turns }
 import ./words {
   fits, greatest_number, least_number, max_word, number_of, read_word, word_count, word_of, wrap,
 }
@@ -32,6 +33,16 @@ pub Range is Shown {
     if @is_empty() { "empty" } else { "[{@first}, {@last}]" }
   }
 }
+
+// What an operation may do, over all the words of its operands.
+pub data Outcome {
+  // Every word that it may produce, including those that it wraps to when it overflows.
+  range: Range,
+  // Whether an exact result may be outside what a word can stand for, under the given reading.
+  may_overflow: Bool = false,
+}
+
+fn Outcome.empty(width: Width) -> Outcome { Outcome { range: Range.empty(width) } }
 
 // The range of a value in code that can't be reached.
 pub fn Range.empty(width: Width) -> Range {
@@ -147,4 +158,10 @@ pub spec fn Range.holds_wrapped(self, number: Int) -> Bool { @holds(word_of(numb
 // Whether one of its words stands for a number.
 pub spec fn Range.holds_number(self, number: Int, reading: Reading) -> Bool {
   fits(number, @width, reading) and @holds(if number < 0 { number + (1 << @width) } else { number })
+}
+
+// Whether an outcome is right about one exact result: its range has the word that this wraps to,
+// and it warns of overflow if this doesn't fit.
+pub spec fn Outcome.allows(self, exact: Int, reading: Reading) -> Bool {
+  @range.holds_wrapped(exact) and (@may_overflow or fits(exact, @range.width, reading))
 }

@@ -1,5 +1,6 @@
 // A slow, plain model of words and ranges, which the tests compare the package with.
-import wordrange { Range, Reading, Width }
+import random
+import wordrange { Outcome, Range, Reading, Width }
 
 // A range, with its words in order from the first.
 pub data Listed { range: Range, words: List<u64> }
@@ -29,4 +30,78 @@ pub fn to_word(number: i128, width: Width) -> u64 { u64(number.floor_mod(i128(1)
 pub fn shortest_cover(all: [Listed], words: [u64]) -> Range {
   found = all.first_where(listed => words.all(word => listed.words.has(word)))
   found?.range else panic("the full range has every word")
+}
+
+// What the real operation does with one choice of operands.
+pub data Run { word: u64, overflows: Bool }
+
+pub fn Run.of(exact: i128, width: Width, reading: Reading) -> Run {
+  word = to_word(exact, width)
+  Run { word, overflows: to_number(word, width, reading) != exact }
+}
+
+// The runs of an operation on every pair of numbers from two ranges.
+pub fn all_runs(
+  a: Listed,
+  b: Listed,
+  reading: Reading,
+  exact: fn(i128, i128) -> i128,
+) -> List<Run> {
+  width = a.range.width
+  var runs = List<Run>()
+  for x in a.words {
+    for y in b.words {
+      number = exact(to_number(x, width, reading), to_number(y, width, reading))
+      runs.push_unique(Run.of(number, width, reading))
+    }
+  }
+
+  runs
+}
+
+// The best outcome that there could be for some runs.
+pub fn best_outcome(all: [Listed], runs: [Run]) -> Outcome {
+  Outcome {
+    range: shortest_cover(all, runs.map(run => run.word)),
+    may_overflow: runs.any(run => run.overflows),
+  }
+}
+
+pub fn expect_allowed(outcome: Outcome, run: Run) {
+  expect outcome.range.has(run.word)
+  expect outcome.may_overflow or not run.overflows
+}
+
+// A range that may be too long to list, and one of its words.
+pub data Sample { range: Range, word: u64 }
+
+// Most samples are near a seam, and lengths of every magnitude are equally likely.
+pub fn Sample.draw(edit rng: random.Rng, width: Width) -> Sample {
+  seam = i128(rng.below(2)) << (width - 1)
+  first = seam + draw_distance(edit rng, width) - draw_distance(edit rng, width)
+  length = draw_distance(edit rng, width)
+  step = match rng.below(3) {
+    0 => i128(0)
+    1 => length
+    else => draw_distance(edit rng, width) % (length + 1)
+  }
+
+  range = Range(width, to_word(first, width), to_word(first + length, width))
+  Sample { range, word: to_word(first + step, width) }
+}
+
+fn draw_distance(edit rng: random.Rng, width: Width) -> i128 {
+  rng.next() % (i128(1) << rng.below(width + 1))
+}
+
+pub fn Sample.number(self, reading: Reading) -> i128 { to_number(@word, @range.width, reading) }
+
+// Checks the same pairs of samples on every run, at every width.
+pub fn each_sample_pair(check: fn(Width, Sample, Sample)) {
+  var rng = random.new(1)
+  for width in 1..=64 {
+    for _ in 0..1000 {
+      check(width, Sample.draw(edit rng, width), Sample.draw(edit rng, width))
+    }
+  }
 }

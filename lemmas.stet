@@ -1,0 +1,26 @@
+// Facts about numbers that the proofs use.
+
+import ./words { Width, word_of }
+
+spec fn turns_in(number: Int, width: Width) -> Int {
+  opaque
+
+  claim number == word_of(number, width) + result * (1 << width)
+
+  number.floor_div(1 << width)
+}
+
+pub proof fn whole_turns(number: Int, turns: Int, width: Width) {
+  claim word_of(number + turns * (1 << width), width) == word_of(number, width)
+}
+
+pub proof fn sums_wrap_alike(x: Int, y: Int, u: Int, v: Int, width: Width) {
+  require word_of(x, width) == word_of(u, width), word_of(y, width) == word_of(v, width)
+  claim word_of(x + y, width) == word_of(u + v, width)
+  claim word_of(x - y, width) == word_of(u - v, width)
+
+  // Naming the turns saves the prover a long search.
+  spec (i, j) = (turns_in(x, width) - turns_in(u, width), turns_in(y, width) - turns_in(v, width))
+  whole_turns(u + v, i + j, width)
+  whole_turns(u - v, i - j, width)
+}

@@ -1,0 +1,43 @@
+// The ways to turn a range into intervals of exact numbers, and back.
+
+part of wordrange
+
+// One interval that wraps to exactly this range, which isn't empty. Of all those that do, it's the
+// nearest to 0, so that its products are the shortest.
+fn Range.unrolled(self) -> Interval {
+  claim -(1 << @width) < result.low and result.high < 1 << @width
+
+  low = i128(@first)
+  high = low + @steps_to(@last)
+  count = word_count(@width)
+  if low + high <= count {
+    Interval { low, high }
+  } else {
+    Interval { low: low - count, high: high - count }
+  }
+}
+
+// Where one of the range's numbers is in its unrolled interval.
+spec fn Range.unrolled_number(self, number: Int, reading: Reading) -> Int {
+  opaque
+
+  claim if @holds_number(number, reading) {
+    @unrolled().holds(result) and word_of(result, @width) == word_of(number, @width)
+  } by {
+    whole_turns(number, 1, @width)
+    whole_turns(number, -1, @width)
+  }
+
+  if number < @unrolled().low { return number + (1 << @width) }
+  if number > @unrolled().high { number - (1 << @width) } else { number }
+}
+
+fn Range.of_interval(width: Width, numbers: Interval) -> Range {
+  Range.of_numbers(width, numbers.low, numbers.high)
+}
+
+fn overflows(numbers: Interval, width: Width, reading: Reading) -> Bool {
+  claim result == not (fits(numbers.low, width, reading) and fits(numbers.high, width, reading))
+
+  numbers.low < least_number(width, reading) or numbers.high > greatest_number(width, reading)
+}
