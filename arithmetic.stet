@@ -55,3 +55,39 @@ pub fn Range.negate(self, reading: Reading) -> Outcome {
   prove zero.holds_number(0, reading)
   zero.subtract(self, reading)
 }
+
+pub fn Range.multiply(self, other: Range, reading: Reading) -> Outcome {
+  require @width == other.width
+  claim result.range.width == @width
+  claim every x: i128, y: i128 {
+    if @holds_number(x, reading) and other.holds_number(y, reading) {
+      result.allows(x * y, reading)
+    }
+  }
+
+  (some(a), some(b)) = (@bounds(reading), other.bounds(reading)) else return Outcome.empty(@width)
+  range = @times(other.unrolled())
+  may_overflow = if a.times(b) is some(exact) { overflows(exact, @width, reading) } else { true }
+
+  prove every x: i128, y: i128 {
+    if @holds_number(x, reading) and other.holds_number(y, reading) { range.holds_wrapped(x * y) }
+  } by {
+    products_wrap_alike(x, y, x, other.unrolled_number(y, reading), @width)
+  }
+
+  Outcome { range, may_overflow }
+}
+
+// The words that a range, which isn't empty, becomes when it's multiplied by any of some numbers.
+fn Range.times(self, factors: Interval) -> Range {
+  claim result.width == @width
+  claim every x: i128, y: i128, reading: Reading {
+    if @holds_number(x, reading) and factors.holds(y) { result.holds_wrapped(x * y) }
+  } by {
+    products_wrap_alike(x, y, @unrolled_number(x, reading), y, @width)
+  }
+
+  // Only long ranges of 64-bit words have products beyond an i128, and they go all the way around.
+  products = @unrolled().times(factors) else return Range.full(@width)
+  Range.of_interval(@width, products)
+}

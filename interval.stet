@@ -1,5 +1,7 @@
 // Intervals of exact numbers, which don't wrap. A range is cut into these to be worked on.
 
+import ./lemmas { product_is_between }
+
 // The numbers from low to high, including both.
 pub data Interval { low: i128, high: i128 } where low <= high
 
@@ -11,4 +13,19 @@ internal fn Interval.plus(self, other: Interval) -> Interval {
 
 internal fn Interval.minus(self, other: Interval) -> Interval {
   Interval { low: @low - other.high, high: @high - other.low }
+}
+
+// Returns none if a product doesn't fit in an i128.
+internal fn Interval.times(self, other: Interval) -> Interval? {
+  claim every x: i128, y: i128 {
+    if @holds(x) and other.holds(y) and result is some(products) { products.holds(x * y) }
+  } by {
+    product_is_between(@low, x, @high, y)
+    product_is_between(other.low, y, other.high, @low)
+    product_is_between(other.low, y, other.high, @high)
+  }
+
+  (a, b) = (try @low.checked_mul(other.low), try @low.checked_mul(other.high))
+  (c, d) = (try @high.checked_mul(other.low), try @high.checked_mul(other.high))
+  Interval { low: min(min(a, b), min(c, d)), high: max(max(a, b), max(c, d)) }
 }

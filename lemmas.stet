@@ -24,3 +24,16 @@ pub proof fn sums_wrap_alike(x: Int, y: Int, u: Int, v: Int, width: Width) {
   whole_turns(u + v, i + j, width)
   whole_turns(u - v, i - j, width)
 }
+
+pub proof fn products_wrap_alike(x: Int, y: Int, u: Int, v: Int, width: Width) {
+  require word_of(x, width) == word_of(u, width), word_of(y, width) == word_of(v, width)
+  claim word_of(x * y, width) == word_of(u * v, width)
+
+  spec (i, j) = (turns_in(x, width) - turns_in(u, width), turns_in(y, width) - turns_in(v, width))
+  whole_turns(u * v, i * y + j * u, width)
+}
+
+pub proof fn product_is_between(low: Int, x: Int, high: Int, factor: Int) {
+  require low <= x <= high
+  claim min(low * factor, high * factor) <= x * factor <= max(low * factor, high * factor)
+}

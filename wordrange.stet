@@ -9,7 +9,7 @@ pub module
 part arithmetic, seams, sets
 
 import ./interval
-import ./lemmas { sums_wrap_alike, whole_turns }
+import ./lemmas { products_wrap_alike, sums_wrap_alike, whole_turns }
 import ./words {
   fits, greatest_number, least_number, max_word, number_of, read_word, word_count, word_of, wrap,
 }

@@ -40,6 +40,10 @@ pub fn Run.of(exact: i128, width: Width, reading: Reading) -> Run {
   Run { word, overflows: to_number(word, width, reading) != exact }
 }
 
+pub fn Run.outcome(self, width: Width) -> Outcome {
+  Outcome { range: Range(width, @word, @word), may_overflow: @overflows }
+}
+
 // The runs of an operation on every pair of numbers from two ranges.
 pub fn all_runs(
   a: Listed,
@@ -96,6 +100,8 @@ fn draw_distance(edit rng: random.Rng, width: Width) -> i128 {
 
 pub fn Sample.number(self, reading: Reading) -> i128 { to_number(@word, @range.width, reading) }
 
+pub fn Sample.constant(self) -> Range { Range(@range.width, @word, @word) }
+
 // Checks the same pairs of samples on every run, at every width.
 pub fn each_sample_pair(check: fn(Width, Sample, Sample)) {
   var rng = random.new(1)
@@ -104,4 +110,11 @@ pub fn each_sample_pair(check: fn(Width, Sample, Sample)) {
       check(width, Sample.draw(edit rng, width), Sample.draw(edit rng, width))
     }
   }
+}
+
+// The range may have more words than the runs do, but the warning has to be exactly right.
+pub fn expect_all_allowed(outcome: Outcome, runs: [Run]) {
+  for run in runs { expect_allowed(outcome, run) }
+  expect outcome.may_overflow == runs.any(run => run.overflows)
+  expect outcome.range.is_empty() == runs.is_empty()
 }
