@@ -5,9 +5,7 @@ part of wordrange
 // Whether it has every word that the other range has.
 pub fn Range.covers(self, other: Range) -> Bool {
   require @width == other.width
-  claim result == every word: u64 {
-    if other.holds(word) { @holds(word) }
-  }
+  claim result == @holds_all(other)
 
   // If any word is missing, then one of these two is.
   prove other.is_empty() or other.holds(other.first)
@@ -21,10 +19,7 @@ pub fn Range.covers(self, other: Range) -> Bool {
 pub fn Range.join(self, other: Range) -> Range {
   require @width == other.width
   claim result.width == @width
-  claim every word: u64 {
-    if @holds(word) or other.holds(word) { result.holds(word) }
-  }
-
+  claim result.holds_all(self) and result.holds_all(other)
   claim every rival: Range {
     if rival.width == @width and rival.covers(self) and rival.covers(other) {
       result.is_or_beats(rival)
@@ -34,6 +29,30 @@ pub fn Range.join(self, other: Range) -> Range {
   if @is_empty() { return other }
   if other.is_empty() { return self }
   shorter(@stretched_over(other), other.stretched_over(self))
+}
+
+// The shortest range that covers them all, with the same rule for ties as join. Joining them two at
+// a time can give a longer one, depending on their order. This compares every pair of ranges.
+pub fn Range.join_all(width: Width, ranges: [Range]) -> Range {
+  require every range in ranges { range.width == width }
+  claim result.width == width
+  claim every range in ranges { result.holds_all(range) }
+
+  var best = Range.empty(width)
+  for at, start in ranges {
+    invariant best.width == width
+    invariant if best.is_empty() {
+      every range in ranges[..at] { range.is_empty() }
+    } else {
+      every range in ranges { best.holds_all(range) }
+    }
+
+    if start.is_empty() { continue }
+    candidate = start.stretched_over_all(ranges)
+    best = if best.is_empty() { candidate } else { shorter(best, candidate) }
+  }
+
+  best
 }
 
 // The shortest range that has all the words that are in both, with the same rule for ties as join.
@@ -66,10 +85,28 @@ fn Range.steps_to(self, word: u64) -> u64 {
 
 // The shortest range that starts where this one does, and covers both.
 fn Range.stretched_over(self, other: Range) -> Range {
-  proved require @width == other.width
+  proved require @width == other.width and @has_words
+  claim result.width == @width and result.has_words
+  claim result.holds_all(self) and result.holds_all(other)
 
   if @steps_to(other.first) > @steps_to(other.last) { return Range.full(@width) }
   if @has(other.last) { self } else { Range(@width, @first, other.last) }
+}
+
+fn Range.stretched_over_all(self, ranges: [Range]) -> Range {
+  proved require @has_words and every range in ranges { range.width == @width }
+  claim result.width == @width and result.has_words
+  claim every range in ranges { result.holds_all(range) }
+
+  var cover = self
+  for at, range in ranges {
+    invariant cover.width == @width and cover.has_words
+    invariant every done in ranges[..at] { cover.holds_all(done) }
+
+    if range.has_words { cover = cover.stretched_over(range) }
+  }
+
+  cover
 }
 
 // The range up to a word, or all of it if the word is outside.
@@ -84,4 +121,10 @@ fn shorter(a: Range, b: Range) -> Range {
 // The rule for choosing between ranges: fewer words win, and then the lower first word.
 pub spec fn Range.is_or_beats(self, rival: Range) -> Bool {
   self == rival or @size() < rival.size() or (@size() == rival.size() and @first < rival.first)
+}
+
+pub spec fn Range.holds_all(self, other: Range) -> Bool {
+  every word: u64 {
+    if other.holds(word) { @holds(word) }
+  }
 }

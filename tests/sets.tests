@@ -30,3 +30,22 @@ test "ranges that overlap at both ends join to everything, and meet in the short
   expect a.join(b).is_full()
   expect a.meet(b) == b
 }
+
+test "join_all agrees with a search of all small ranges" {
+  all = all_ranges(3)
+  a = all[each(0..all.size)]
+  for b in all {
+    for c in all {
+      joined = Range.join_all(3, [a.range, b.range, c.range])
+      expect joined == shortest_cover(all, a.words + b.words + c.words)
+    }
+  }
+}
+
+test "join_all leaves open the gap that joining in order would close" {
+  (a, b, c) = (Range(8, 10, 10), Range(8, 200, 200), Range(8, 11, 199))
+  expect a.join(b).join(c).is_full()
+  expect Range.join_all(8, [a, b, c]) == Range(8, 10, 200)
+}
+
+expect Range.join_all(8, []).is_empty()
