@@ -37,3 +37,24 @@ pub proof fn product_is_between(low: Int, x: Int, high: Int, factor: Int) {
   require low <= x <= high
   claim min(low * factor, high * factor) <= x * factor <= max(low * factor, high * factor)
 }
+
+pub proof fn quotient_grows(x: Int, y: Int, more_x: Int, less_y: Int) {
+  require 0 <= x <= more_x, 0 < less_y <= y
+  claim x / y <= more_x / less_y
+}
+
+pub proof fn division_by_magnitudes(x: Int, y: Int) {
+  require y != 0
+
+  spec (a, b) = (max(x, -x), max(y, -y))
+  claim x / y == if (x < 0) == (y < 0) { a / b } else { -(a / b) }
+  claim x % y == if x < 0 { -(a % b) } else { a % b }
+}
+
+pub proof fn division_shrinks(x: Int, y: Int) {
+  require y != 0
+  claim min(x, 0) <= x % y <= max(x, 0)
+  claim if y > 0 { min(x, 0) <= x / y <= max(x, 0) }
+  claim if y == -1 { x / y == -x }
+  claim if y < -1 { min(-x, 0) <= 2 * (x / y) <= max(-x, 0) }
+}

@@ -2,6 +2,26 @@
 
 part of wordrange
 
+// The numbers that the words stand for, cut in two if the range crosses the reading's seam.
+pub fn Range.pieces(self, reading: Reading) -> [Interval?; 2] {
+  claim every x: i128 {
+    @holds_number(x, reading) == (piece_holds(result[0], x) or piece_holds(result[1], x))
+  }
+
+  if @is_empty() { return [none, none] }
+  low = read_word(@first, @width, reading)
+  high = read_word(@last, @width, reading)
+  if low <= high { return [Interval { low, high }, none] }
+  [
+    Interval { low: least_number(@width, reading), high },
+    Interval { low, high: greatest_number(@width, reading) },
+  ]
+}
+
+spec fn piece_holds(piece: Interval?, number: Int) -> Bool {
+  piece is some(numbers) and numbers.holds(number)
+}
+
 // One interval that wraps to exactly this range, which isn't empty. Of all those that do, it's the
 // nearest to 0, so that its products are the shortest.
 fn Range.unrolled(self) -> Interval {

@@ -6,10 +6,13 @@
 
 pub module
 
-part arithmetic, seams, sets
+part arithmetic, division, seams, sets
 
 import ./interval
-import ./lemmas { products_wrap_alike, sums_wrap_alike, whole_turns }
+import ./lemmas {
+  division_by_magnitudes, division_shrinks, products_wrap_alike, quotient_grows, sums_wrap_alike,
+  whole_turns,
+}
 import ./words {
   fits, greatest_number, least_number, max_word, number_of, read_word, word_count, word_of, wrap,
 }
@@ -40,6 +43,8 @@ pub data Outcome {
   range: Range,
   // Whether an exact result may be outside what a word can stand for, under the given reading.
   may_overflow: Bool = false,
+  // Whether a divisor may be 0.
+  may_be_undefined: Bool = false,
 }
 
 fn Outcome.empty(width: Width) -> Outcome { Outcome { range: Range.empty(width) } }

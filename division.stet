@@ -1,0 +1,187 @@
+// Quotients and remainders. Each operand is cut at both seams, into parts whose numbers all have
+// one sign, and the results for each pair of parts are joined.
+
+part of wordrange
+
+// Divides, rounding toward 0. A zero divisor produces no word, and sets may_be_undefined.
+// The only overflow is the least signed number divided by -1, which wraps to itself.
+pub fn Range.divide(self, divisor: Range, reading: Reading) -> Outcome {
+  require @width == divisor.width
+  claim result.range.width == @width
+  claim every x: i128, y: i128 {
+    if @holds_number(x, reading) and divisor.holds_number(y, reading) {
+      if y == 0 { result.may_be_undefined } else { result.allows(x / y, reading) }
+    }
+  }
+
+  @division(divisor, reading, :quotient)
+}
+
+// The remainder of divide, which has the dividend's sign. It warns of overflow when divide does,
+// since a machine that traps on the one traps on the other. The range has 0 in that case.
+pub fn Range.remainder(self, divisor: Range, reading: Reading) -> Outcome {
+  require @width == divisor.width
+  claim result.range.width == @width
+  claim every x: i128, y: i128 {
+    if @holds_number(x, reading) and divisor.holds_number(y, reading) {
+      if y == 0 {
+        result.may_be_undefined
+      } else {
+        result.allows(x % y, reading) and (result.may_overflow or fits(x / y, @width, reading))
+      }
+    }
+  }
+
+  @division(divisor, reading, :remainder)
+}
+
+type Wanted = quotient | remainder
+
+spec fn Wanted.of(self, x: Int, y: Int) -> Int {
+  require y != 0
+
+  match self {
+    :quotient => x / y
+    :remainder => x % y
+  }
+}
+
+fn Range.division(self, divisor: Range, reading: Reading, wanted: Wanted) -> Outcome {
+  proved require @width == divisor.width
+  claim result.range.width == @width
+  claim result.may_be_undefined == (@has_words and divisor.holds(0))
+  claim every x: i128, y: i128 {
+    if @holds_number(x, reading) and divisor.holds_number(y, reading) and y != 0 {
+      result.range.holds_wrapped(wanted.of(x, y))
+    }
+  }
+
+  claim every x: i128, y: i128 {
+    if @holds_number(x, reading) and divisor.holds_number(y, reading) and y != 0 {
+      fits(x % y, @width, reading) and (result.may_overflow or fits(x / y, @width, reading))
+    }
+  } by {
+    division_shrinks(x, y)
+  }
+
+  (dividends, divisors) = (@parts_by_sign(reading), divisor.parts_by_sign(reading))
+  var ranges = [Range.empty(@width); 16]
+  for at in 0..16 {
+    invariant every range in ranges { range.width == @width }
+    invariant every done in 0..at {
+      ranges[done] == divide_parts(dividends[done / 4], divisors[done % 4], wanted, @width)
+    }
+
+    ranges[at] = divide_parts(dividends[at / 4], divisors[at % 4], wanted, @width)
+  }
+
+  prove every i in 0..4, j in 0..4 {
+    ranges[4 * i + j] == divide_parts(dividends[i], divisors[j], wanted, @width)
+  }
+
+  Outcome {
+    range: Range.join_all(@width, ranges),
+    may_overflow: reading is :signed
+      and @has(u64(1) << (@width - 1))
+      and divisor.has(max_word(@width)),
+    may_be_undefined: @has_words and divisor.has(0),
+  }
+}
+
+// Numbers of one sign, whose distances from 0 run from low to high.
+type Magnitudes { is_negative: Bool, low: u64, high: u64 } where low <= high
+
+spec fn Magnitudes.holds(self, number: Int) -> Bool {
+  @low <= (if @is_negative { -number } else { number }) <= @high
+}
+
+// The range's numbers, cut at both seams.
+fn Range.parts_by_sign(self, reading: Reading) -> [Magnitudes?; 4] {
+  claim every x: i128 {
+    if @holds_number(x, reading) {
+      any at in 0..4 { result[at] is some(part) and part.holds(x) }
+    }
+  }
+
+  [lower, upper] = @pieces(reading)
+  [nonnegative_part(lower), negative_part(lower), nonnegative_part(upper), negative_part(upper)]
+}
+
+fn nonnegative_part(piece: Interval?) -> Magnitudes? {
+  Interval { low, high } = try piece
+  if high < 0 { return none }
+  Magnitudes { is_negative: false, low: u64(max(low, 0)), high: u64(high) }
+}
+
+fn negative_part(piece: Interval?) -> Magnitudes? {
+  Interval { low, high } = try piece
+  if low >= 0 { return none }
+  Magnitudes { is_negative: true, low: u64(-min(high, -1)), high: u64(-low) }
+}
+
+fn divide_parts(
+  dividend: Magnitudes?,
+  divisor: Magnitudes?,
+  wanted: Wanted,
+  width: Width,
+) -> Range {
+  claim result.width == width
+  claim every x: i128, y: i128 {
+    if dividend is some(a) and divisor is some(b) and a.holds(x) and b.holds(y) and y != 0 {
+      result.holds_wrapped(wanted.of(x, y))
+    }
+  }
+
+  (some(a), some(b)) = (dividend, divisor) else return Range.empty(width)
+  if b.high == 0 { return Range.empty(width) }
+  nonzero = Magnitudes { ..b, low: max(b.low, 1) }
+  results = match wanted {
+    :quotient => a.quotients(nonzero)
+    :remainder => a.remainders(nonzero)
+  }
+
+  Range.of_interval(width, results.numbers())
+}
+
+fn Magnitudes.quotients(self, divisor: Magnitudes) -> Magnitudes {
+  require divisor.low > 0
+  claim every x: i128, y: i128 {
+    if @holds(x) and divisor.holds(y) { result.holds(x / y) }
+  } by {
+    division_by_magnitudes(x, y)
+    quotient_grows(@low, divisor.high, max(x, -x), max(y, -y))
+    quotient_grows(max(x, -x), max(y, -y), @high, divisor.low)
+  }
+
+  Magnitudes {
+    is_negative: @is_negative != divisor.is_negative,
+    low: @low / divisor.high,
+    high: @high / divisor.low,
+  }
+}
+
+fn Magnitudes.remainders(self, divisor: Magnitudes) -> Magnitudes {
+  require divisor.low > 0
+  claim every x: i128, y: i128 {
+    if @holds(x) and divisor.holds(y) { result.holds(x % y) }
+  } by {
+    division_by_magnitudes(x, y)
+  }
+
+  quotients = @quotients(divisor)
+  if quotients.low < quotients.high {
+    return Magnitudes { ..self, low: 0, high: min(@high, divisor.high - 1) }
+  }
+
+  // Every pair has the same quotient, so the remainders never drop back to 0.
+  times = quotients.low
+  Magnitudes { ..self, low: @low - times * divisor.high, high: @high - times * divisor.low }
+}
+
+fn Magnitudes.numbers(self) -> Interval {
+  if @is_negative {
+    Interval { low: -i128(@high), high: -i128(@low) }
+  } else {
+    Interval { low: @low, high: @high }
+  }
+}

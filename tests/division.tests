@@ -1,0 +1,64 @@
+import wordrange { Outcome, Range, Reading }
+import ./model {
+  Listed, Run, all_ranges, all_runs, each_sample_pair, expect_all_allowed, expect_allowed,
+}
+
+test "small quotients and remainders have every word, and warn exactly when they should" {
+  (all, reading) = (all_ranges(each(1..=3)), each(Reading.all))
+  for a in all {
+    for b in all {
+      nonzero = Listed { ..b, words: b.words.filter(word => word != 0) }
+      quotient = a.range.divide(b.range, reading)
+      runs = all_runs(a, nonzero, reading, (x, y) => x / y)
+      expect_all_allowed(quotient, runs)
+      expect quotient.may_be_undefined == (b.words.has(0) and not a.words.is_empty())
+      if quotient.range.ends() is some((first, last)) {
+        expect runs.any(run => run.word == first) and runs.any(run => run.word == last)
+      }
+
+      remainder = a.range.remainder(b.range, reading)
+      for run in all_runs(a, nonzero, reading, (x, y) => x % y) { expect_allowed(remainder, run) }
+      expect remainder == Outcome { ..quotient, range: remainder.range }
+    }
+  }
+}
+
+test "no quotient or remainder is left out, and constants give a constant, at any width" {
+  reading = each(Reading.all)
+  each_sample_pair((width, a, b) => {
+    (x, y) = (a.number(reading), b.number(reading))
+    if y == 0 {
+      expect a.range.divide(b.range, reading).may_be_undefined
+      return
+    }
+
+    (quotient, remainder) = (Run.of(x / y, width, reading), Run.of(x % y, width, reading))
+    expect_allowed(a.range.divide(b.range, reading), quotient)
+    expect_allowed(a.range.remainder(b.range, reading), remainder)
+    expect a.constant().divide(b.constant(), reading) == quotient.outcome(width)
+    expect a.constant().remainder(b.constant(), reading).range.only_word() == remainder.word
+  })
+}
+
+test "the reading changes a quotient" {
+  (dividend, two) = (Range.of_numbers(8, -10, 10), Range.constant(8, 2))
+  expect dividend.divide(two, :signed).range == Range.of_numbers(8, -5, 5)
+  expect dividend.divide(two, :unsigned).range == Range(8, 0, 127)
+}
+
+test "the least number divided by -1 wraps to itself" {
+  (least, minus_one) = (Range.constant(64, Int.min_value()), Range.constant(64, -1))
+  expect least.divide(minus_one, :signed) == Outcome { range: least, may_overflow: true }
+}
+
+test "dividing by nothing but 0 produces no word" {
+  outcome = Range.full(32).divide(Range.constant(32, 0), each(Reading.all))
+  expect outcome == Outcome { range: Range.empty(32), may_be_undefined: true }
+}
+
+test "a remainder is nearer to 0 than its divisor" {
+  divisor = Range.constant(8, 100)
+  expect Range.full(8).remainder(divisor, :unsigned).range == Range(8, 0, 99)
+  expect Range.full(8).remainder(divisor, :signed).range == Range.of_numbers(8, -99, 99)
+  expect Range(8, 210, 220).remainder(divisor, :unsigned).range == Range(8, 10, 20)
+}
