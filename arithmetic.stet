@@ -67,7 +67,6 @@ pub fn Range.multiply(self, other: Range, reading: Reading) -> Outcome {
 
   (some(a), some(b)) = (@bounds(reading), other.bounds(reading)) else return Outcome.empty(@width)
   range = @times(other.unrolled())
-  may_overflow = if a.times(b) is some(exact) { overflows(exact, @width, reading) } else { true }
 
   prove every x: i128, y: i128 {
     if @holds_number(x, reading) and other.holds_number(y, reading) { range.holds_wrapped(x * y) }
@@ -75,7 +74,7 @@ pub fn Range.multiply(self, other: Range, reading: Reading) -> Outcome {
     products_wrap_alike(x, y, x, other.unrolled_number(y, reading), @width)
   }
 
-  Outcome { range, may_overflow }
+  Outcome { range, may_overflow: products_overflow(a, b, @width, reading) }
 }
 
 // The words that a range, which isn't empty, becomes when it's multiplied by any of some numbers.
@@ -90,4 +89,13 @@ fn Range.times(self, factors: Interval) -> Range {
   // Only long ranges of 64-bit words have products beyond an i128, and they go all the way around.
   products = @unrolled().times(factors) else return Range.full(@width)
   Range.of_interval(@width, products)
+}
+
+fn products_overflow(a: Interval, b: Interval, width: Width, reading: Reading) -> Bool {
+  claim every x: i128, y: i128 {
+    if a.holds(x) and b.holds(y) { result or fits(x * y, width, reading) }
+  }
+
+  products = a.times(b) else return true
+  overflows(products, width, reading)
 }

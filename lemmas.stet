@@ -1,6 +1,6 @@
 // Facts about numbers that the proofs use.
 
-import ./words { Width, word_of }
+import ./words { Width, halved, word_of }
 
 spec fn turns_in(number: Int, width: Width) -> Int {
   opaque
@@ -57,4 +57,34 @@ pub proof fn division_shrinks(x: Int, y: Int) {
   claim if y > 0 { min(x, 0) <= x / y <= max(x, 0) }
   claim if y == -1 { x / y == -x }
   claim if y < -1 { min(-x, 0) <= 2 * (x / y) <= max(-x, 0) }
+}
+
+pub proof fn shift_clears_low_bits(x: Int, distance: Int, width: Width) {
+  require 0 <= distance <= 64
+  claim word_of(x * (1 << distance), width) <= max((1 << width) - (1 << distance), 0)
+
+  if distance <= width {
+    shift_of_sum(distance, width - distance)
+    spec rest = x - turns_in(x * (1 << distance), width) * (1 << (width - distance))
+    prove word_of(x * (1 << distance), width) == rest * (1 << distance)
+    prove rest < 1 << (width - distance)
+    mul_monotonic(rest + 1, 1 << (width - distance), 1 << distance)
+  } else {
+    shift_of_sum(width, distance - width)
+    whole_turns(0, x * (1 << (distance - width)), width)
+  }
+}
+
+pub proof fn halving_keeps_order(x: Int, y: Int, times: Int) {
+  require x <= y, 0 <= times
+  claim halved(x, times) <= halved(y, times)
+}
+
+pub proof fn halving_shrinks(x: Int, fewer: Int, more: Int) {
+  require 0 <= fewer <= more <= 64
+  claim if x < 0 {
+    x <= halved(x, fewer) <= halved(x, more) < 0
+  } else {
+    0 <= halved(x, more) <= halved(x, fewer) <= x
+  }
 }

@@ -6,15 +6,16 @@
 
 pub module
 
-part arithmetic, division, seams, sets
+part arithmetic, division, seams, sets, shifts
 
 import ./interval
 import ./lemmas {
-  division_by_magnitudes, division_shrinks, products_wrap_alike, quotient_grows, sums_wrap_alike,
-  whole_turns,
+  division_by_magnitudes, division_shrinks, halving_keeps_order, halving_shrinks,
+  products_wrap_alike, quotient_grows, shift_clears_low_bits, sums_wrap_alike, whole_turns,
 }
 import ./words {
-  fits, greatest_number, least_number, max_word, number_of, read_word, word_count, word_of, wrap,
+  fits, greatest_number, halved, least_number, max_word, number_of, read_word, word_count, word_of,
+  wrap,
 }
 
 pub type Width = words.Width
@@ -43,7 +44,7 @@ pub data Outcome {
   range: Range,
   // Whether an exact result may be outside what a word can stand for, under the given reading.
   may_overflow: Bool = false,
-  // Whether a divisor may be 0.
+  // Whether a divisor may be 0, or a shift's count may be the width or more.
   may_be_undefined: Bool = false,
 }
 

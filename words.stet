@@ -50,7 +50,7 @@ pub fn read_word(word: u64, width: Width, reading: Reading) -> i128 {
   if word > greatest_number(width, reading) { word - word_count(width) } else { word }
 }
 
-// The package's claims describe the real operations by these three definitions, in exact numbers.
+// The package's claims describe the real operations by these definitions, in exact numbers.
 
 pub spec fn word_of(number: Int, width: Width) -> Int {
   claim 0 <= result < 1 << width
@@ -68,4 +68,11 @@ pub spec fn fits(number: Int, width: Width, reading: Reading) -> Bool {
     :unsigned => 0 <= number < 1 << width
     :signed => -(1 << width) <= 2 * number < 1 << width
   }
+}
+
+// A number that's divided by 2 several times, rounding down.
+pub spec fn halved(number: Int, times: Int) -> Int {
+  require times >= 0
+
+  number.floor_div(1 << times)
 }

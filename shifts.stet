@@ -1,0 +1,102 @@
+// Shifts. The count is a range of any width, and is always read as unsigned.
+//
+// Machines disagree about a count of the width or more: some mask it, and others shift every bit
+// out. So such a count stands for every distance from 0 to the width, and sets may_be_undefined.
+
+part of wordrange
+
+// Multiplies by a power of two. The reading only decides what counts as overflow.
+pub fn Range.shift_left(self, count: Range, reading: Reading) -> Outcome {
+  claim result.range.width == @width
+  claim every x: i128, n: u64, distance: Distance {
+    if @holds_number(x, reading) and count.holds(n) and may_shift_by(n, distance, @width) {
+      result.allows(x * (1 << distance), reading) and (result.may_be_undefined or n < @width)
+    }
+  }
+
+  (some(bounds), some(counts)) =
+    (@bounds(reading), count.bounds(:unsigned)) else return Outcome.empty(@width)
+  (least, most) = distances(counts, @width)
+  factors = Interval { low: i128(1) << least, high: i128(1) << most }
+  products = @times(factors)
+
+  // Even products that go all the way around end in zero bits.
+  multiples = Range(@width, 0, u64(word_count(@width) - factors.low))
+  prove every x: i128, distance: Distance {
+    if least <= distance { multiples.holds_wrapped(x * (1 << distance)) }
+  } by {
+    shift_clears_low_bits(x, distance, @width)
+  }
+
+  Outcome {
+    range: if products.is_full() { multiples } else { products },
+    may_overflow: products_overflow(bounds, factors, @width, reading),
+    may_be_undefined: counts.high >= @width,
+  }
+}
+
+// Divides by a power of two, rounding down, which never overflows. That's a logical shift under the
+// unsigned reading, and an arithmetic shift under the signed one.
+pub fn Range.shift_right(self, count: Range, reading: Reading) -> Outcome {
+  claim result.range.width == @width and not result.may_overflow
+  claim every x: i128, n: u64, distance: Distance {
+    if @holds_number(x, reading) and count.holds(n) and may_shift_by(n, distance, @width) {
+      result.allows(halved(x, distance), reading) and (result.may_be_undefined or n < @width)
+    }
+  }
+
+  if @is_empty() { return Outcome.empty(@width) }
+  counts = count.bounds(:unsigned) else return Outcome.empty(@width)
+  (least, most) = distances(counts, @width)
+  [lower, upper] = @pieces(reading)
+  Outcome {
+    range: shift_piece_right(lower, least, most, @width)
+      .join(shift_piece_right(upper, least, most, @width)),
+    may_be_undefined: counts.high >= @width,
+  }
+}
+
+// How many places a word's bits really move.
+type Distance = Int where 0 <= it <= 64
+
+spec fn may_shift_by(count: Int, distance: Distance, width: Width) -> Bool {
+  if count < width { distance == count } else { distance <= width }
+}
+
+// The least and the most that some counts may shift by.
+fn distances(counts: Interval, width: Width) -> (Distance, Distance) {
+  if counts.high >= width { (0, width) } else { (Int(counts.low), Int(counts.high)) }
+}
+
+fn shift_piece_right(piece: Interval?, least: Distance, most: Distance, width: Width) -> Range {
+  claim result.width == width
+  claim every x: i128, distance: Distance {
+    if piece_holds(piece, x) and least <= distance <= most {
+      result.holds_wrapped(halved(x, distance))
+    }
+  }
+
+  Interval { low, high } = piece else return Range.empty(width)
+
+  // A longer shift moves a number toward 0 or -1, from either side.
+  lowest = shifted_right(low, if low < 0 { least } else { most })
+  highest = shifted_right(high, if high < 0 { most } else { least })
+  prove every x: i128, distance: Distance {
+    if low <= x <= high and least <= distance <= most { lowest <= halved(x, distance) <= highest }
+  } by {
+    halving_keeps_order(low, x, distance)
+    halving_keeps_order(x, high, distance)
+    halving_shrinks(low, least, distance)
+    halving_shrinks(low, distance, most)
+    halving_shrinks(high, least, distance)
+    halving_shrinks(high, distance, most)
+  }
+
+  Range.of_numbers(width, lowest, highest)
+}
+
+fn shifted_right(number: i128, distance: Distance) -> i128 {
+  claim result == halved(number, distance)
+
+  number >> distance
+}

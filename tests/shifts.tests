@@ -1,0 +1,74 @@
+import wordrange { Outcome, Range, Reading }
+import ./model {
+  Listed, Run, all_ranges, each_sample_pair, expect_all_allowed, expect_allowed, to_number,
+}
+
+// A count of the width or more is tried as every distance that a machine might make of it.
+fn shift_runs(
+  a: Listed,
+  counts: Listed,
+  reading: Reading,
+  exact: fn(i128, Int) -> i128,
+) -> List<Run> {
+  width = a.range.width
+  var runs = List<Run>()
+  for distance in 0..=width {
+    if not counts.words.any(count => count == distance or count >= width) { continue }
+    for word in a.words {
+      runs.push_unique(
+        Run.of(exact(to_number(word, width, reading), 1 << distance), width, reading)
+      )
+    }
+  }
+
+  runs
+}
+
+test "small shifts have every word, and warn exactly when they should" {
+  (width, reading, all_counts) = (each(1..=4), each(Reading.all), all_ranges(3))
+  for a in all_ranges(width) {
+    for counts in all_counts {
+      left = a.range.shift_left(counts.range, reading)
+      right = a.range.shift_right(counts.range, reading)
+      expect_all_allowed(left, shift_runs(a, counts, reading, (x, power) => x * power))
+      expect_all_allowed(right, shift_runs(a, counts, reading, (x, power) => x.floor_div(power)))
+
+      is_too_far = not a.words.is_empty() and counts.words.any(count => count >= width)
+      expect left.may_be_undefined == is_too_far and right.may_be_undefined == is_too_far
+    }
+  }
+}
+
+test "no shifted word is left out, and constants give a constant, at any width" {
+  reading = each(Reading.all)
+  each_sample_pair((width, a, count) => {
+    // This is a machine that masks the count.
+    power = i128(1) << Int(count.word % u64(width))
+    left = Run.of(a.number(reading) * power, width, reading)
+    right = Run.of(a.number(reading).floor_div(power), width, reading)
+    expect_allowed(a.range.shift_left(count.range, reading), left)
+    expect_allowed(a.range.shift_right(count.range, reading), right)
+    if count.word < width {
+      expect a.constant().shift_left(count.constant(), reading) == left.outcome(width)
+      expect a.constant().shift_right(count.constant(), reading) == right.outcome(width)
+    }
+  })
+}
+
+test "shifting any word left clears its low bits" {
+  expect Range.full(8).shift_left(Range(8, 4, 5), :unsigned).range == Range(8, 0, 240)
+}
+
+test "a signed right shift keeps the sign, and an unsigned one doesn't" {
+  (a, two) = (Range.of_numbers(8, -16, -1), Range.constant(8, 2))
+  expect a.shift_right(two, :signed).range == Range.of_numbers(8, -4, -1)
+  expect a.shift_right(two, :unsigned).range == Range(8, 60, 63)
+}
+
+test "a shift by 64 may leave a 64-bit word alone, or shift it all out" {
+  (a, count) = (Range.constant(64, -2), Range.constant(8, 64))
+  left = a.shift_left(count, :signed)
+  expect left.range.covers(a) and left.range.has(0) and left.may_overflow and left.may_be_undefined
+  expect a.shift_right(count, :signed)
+    == Outcome { range: Range.of_numbers(64, -2, -1), may_be_undefined: true }
+}
