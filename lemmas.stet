@@ -88,3 +88,11 @@ pub proof fn halving_shrinks(x: Int, fewer: Int, more: Int) {
     0 <= halved(x, more) <= halved(x, fewer) <= x
   }
 }
+
+pub proof fn low_bits_wrap_alike(x: Int, y: Int, wide: Width, narrow: Width) {
+  require narrow <= wide, word_of(x, wide) == word_of(y, wide)
+  claim word_of(x, narrow) == word_of(y, narrow)
+
+  shift_of_sum(narrow, wide - narrow)
+  whole_turns(y, (turns_in(x, wide) - turns_in(y, wide)) * (1 << (wide - narrow)), narrow)
+}

@@ -6,12 +6,13 @@
 
 pub module
 
-part arithmetic, division, seams, sets, shifts
+part arithmetic, division, resizing, seams, sets, shifts
 
 import ./interval
 import ./lemmas {
   division_by_magnitudes, division_shrinks, halving_keeps_order, halving_shrinks,
-  products_wrap_alike, quotient_grows, shift_clears_low_bits, sums_wrap_alike, whole_turns,
+  low_bits_wrap_alike, products_wrap_alike, quotient_grows, shift_clears_low_bits, sums_wrap_alike,
+  whole_turns,
 }
 import ./words {
   fits, greatest_number, halved, least_number, max_word, number_of, read_word, word_count, word_of,

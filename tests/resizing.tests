@@ -1,0 +1,37 @@
+import wordrange { Outcome, Range, Reading }
+import ./model { Run, all_ranges, best_outcome, each_sample_pair, expect_allowed, to_number }
+
+test "small ranges are truncated and extended to the best that there could be" {
+  (from, to, reading) = (each(1..=4), each(1..=4), each(Reading.all))
+  all = all_ranges(to)
+  for a in all_ranges(from) {
+    runs = a.words.map(word => Run.of(to_number(word, from, reading), to, reading))
+    if to <= from {
+      expect a.range.truncate(to, reading) == best_outcome(all, runs)
+    }
+
+    if to >= from {
+      expect a.range.extend(to, reading) == best_outcome(all, runs)
+    }
+  }
+}
+
+test "no truncated or extended word is left out, from any width" {
+  (to, reading) = (each(1, 8, 33, 64), each(Reading.all))
+  each_sample_pair((from, a, _) => {
+    run = Run.of(a.number(reading), to, reading)
+    if to <= from { expect_allowed(a.range.truncate(to, reading), run) }
+    if to >= from { expect_allowed(a.range.extend(to, reading), run) }
+  })
+}
+
+test "a range around 0 stays short only if its sign is extended" {
+  small = Range.of_numbers(8, -2, 2)
+  expect small.extend(32, :signed).range == Range.of_numbers(32, -2, 2)
+  expect small.extend(32, :unsigned).range == Range(32, 0, 255)
+}
+
+test "a truncated range wraps" {
+  outcome = Range(32, 250, 260).truncate(8, :unsigned)
+  expect outcome == Outcome { range: Range(8, 250, 4), may_overflow: true }
+}
