@@ -6,7 +6,7 @@
 
 pub module
 
-part arithmetic, division, resizing, seams, sets, shifts
+part arithmetic, comparisons, division, resizing, seams, sets, shifts
 
 import ./interval
 import ./lemmas {
