@@ -108,12 +108,16 @@ fn Range.parts_by_sign(self, reading: Reading) -> [Magnitudes?; 4] {
 }
 
 fn nonnegative_part(piece: Interval?) -> Magnitudes? {
+  proved require if piece is some(numbers) { numbers.is_word_sized() }
+
   Interval { low, high } = try piece
   if high < 0 { return none }
   Magnitudes { is_negative: false, low: u64(max(low, 0)), high: u64(high) }
 }
 
 fn negative_part(piece: Interval?) -> Magnitudes? {
+  proved require if piece is some(numbers) { numbers.is_word_sized() }
+
   Interval { low, high } = try piece
   if low >= 0 { return none }
   Magnitudes { is_negative: true, low: u64(-min(high, -1)), high: u64(-low) }

@@ -7,11 +7,18 @@ pub data Interval { low: i128, high: i128 } where low <= high
 
 pub spec fn Interval.holds(self, number: Int) -> Bool { @low <= number <= @high }
 
+// Whether each number's distance from 0 fits in a u64.
+internal spec fn Interval.is_word_sized(self) -> Bool { -(1 << 64) < @low and @high < 1 << 64 }
+
 internal fn Interval.plus(self, other: Interval) -> Interval {
+  proved require @is_word_sized() and other.is_word_sized()
+
   Interval { low: @low + other.low, high: @high + other.high }
 }
 
 internal fn Interval.minus(self, other: Interval) -> Interval {
+  proved require @is_word_sized() and other.is_word_sized()
+
   Interval { low: @low - other.high, high: @high - other.low }
 }
 

@@ -65,10 +65,13 @@ spec fn may_shift_by(count: Int, distance: Distance, width: Width) -> Bool {
 
 // The least and the most that some counts may shift by.
 fn distances(counts: Interval, width: Width) -> (Distance, Distance) {
+  proved require counts.low >= 0
+
   if counts.high >= width { (0, width) } else { (Int(counts.low), Int(counts.high)) }
 }
 
 fn shift_piece_right(piece: Interval?, least: Distance, most: Distance, width: Width) -> Range {
+  proved require least <= most
   claim result.width == width
   claim every x: i128, distance: Distance {
     if piece_holds(piece, x) and least <= distance <= most {
@@ -92,6 +95,7 @@ fn shift_piece_right(piece: Interval?, least: Distance, most: Distance, width: W
     halving_shrinks(high, distance, most)
   }
 
+  prove lowest <= halved(low, least) <= highest
   Range.of_numbers(width, lowest, highest)
 }
 

@@ -8,6 +8,8 @@ pub module
 
 part arithmetic, comparisons, division, resizing, seams, sets, shifts
 
+must not panic
+
 import ./interval
 import ./lemmas {
   division_by_magnitudes, division_shrinks, halving_keeps_order, halving_shrinks,
