@@ -1,0 +1,58 @@
+// Laws about the package as its callers see it. This file is only here for its proofs.
+//
+// The operations' own claims share a few definitions, such as `allows` and `holds_number`. These
+// laws are stated without them, in terms of the public methods and the language's own integers.
+
+import ./wordrange { Range, Reading }
+
+pub proof fn join_ignores_order(a: Range, b: Range) {
+  require a.width == b.width
+  claim a.join(b) == b.join(a)
+
+  prove a.join(b).is_or_beats(b.join(a)) and b.join(a).is_or_beats(a.join(b))
+}
+
+pub proof fn wrapped_sum_is_kept(a: Range, b: Range, x: u64, y: u64) {
+  require a.width == 64, b.width == 64, a.has(x), b.has(y)
+  claim a.add(b, :unsigned).range.has(x +% y)
+
+  prove a.add(b, :unsigned).allows(x + y, :unsigned)
+}
+
+// A compiler that drops an overflow check on the package's word doesn't miscompile.
+pub proof fn unchecked_product_fits(a: Range, b: Range, x: i32, y: i32) {
+  require a.width == 32, b.width == 32, a.has(u32.wrap(x)), b.has(u32.wrap(y))
+  claim a.multiply(b, :signed).may_overflow or i32.min_value() <= x * y <= i32.max_value()
+
+  prove a.holds_number(x, :signed) and b.holds_number(y, :signed)
+}
+
+// Nor does one that drops the checks before a division.
+pub proof fn unchecked_division_never_traps(a: Range, b: Range, x: i32, y: i32) {
+  require a.width == 32, b.width == 32, a.has(u32.wrap(x)), b.has(u32.wrap(y))
+  claim a.divide(b, :signed).may_be_undefined or y != 0
+  claim a.divide(b, :signed).may_overflow or x != i32.min_value() or y != -1
+
+  prove a.holds_number(x, :signed) and b.holds_number(y, :signed)
+}
+
+// Nor does one that deletes a branch.
+pub proof fn dead_branch_is_never_taken(a: Range, b: Range, x: i32, y: i32) {
+  require a.width == 32, b.width == 32, a.has(u32.wrap(x)), b.has(u32.wrap(y))
+  claim if a.assume(:less, b, :signed) is none { x >= y }
+
+  prove a.holds_number(x, :signed) and b.holds_number(y, :signed)
+}
+
+// A caller that doesn't know whether a value is signed may pass either reading to these.
+pub proof fn reading_only_decides_overflow(a: Range, b: Range, count: Range) {
+  require a.width == b.width
+  claim a.add(b, :signed).range == a.add(b, :unsigned).range
+  claim a.subtract(b, :signed).range == a.subtract(b, :unsigned).range
+  claim a.negate(:signed).range == a.negate(:unsigned).range
+  claim a.multiply(b, :signed).range == a.multiply(b, :unsigned).range
+  claim a.shift_left(count, :signed).range == a.shift_left(count, :unsigned).range
+  claim every width in 1..=a.width {
+    a.truncate(width, :signed).range == a.truncate(width, :unsigned).range
+  }
+}
