@@ -12,3 +12,8 @@
 3. Joining two ranges gives the shortest stretch that covers both. A tie goes to the one whose first word is lower, so the order of the two never matters.
 4. Assuming a comparison never loses a pair of words for which it holds, and never makes a side longer.
 5. The bounds of a range, signed or unsigned, are the least and greatest values that it holds.
+
+## Other rules
+- A range prints as its first and last words, unsigned, as in `[250, 5]`, or as `empty`. The full range always starts at 0.
+- `has` is false for a word that's too large for the width.
+- If narrowing a side would give a different range of the same length, `assume` keeps the old one.
