@@ -52,7 +52,6 @@ pub fn Range.negate(self, reading: Reading) -> Outcome {
   }
 
   zero = Range(@width, 0, 0)
-  prove zero.holds_number(0, reading)
   zero.subtract(self, reading)
 }
 

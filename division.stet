@@ -60,18 +60,11 @@ fn Range.division(self, divisor: Range, reading: Reading, wanted: Wanted) -> Out
     if @holds_number(x, reading) and divisor.holds_number(y, reading) and y != 0 {
       fits(x % y, @width, reading) and (result.may_overflow or fits(x / y, @width, reading))
     }
-  } by {
-    division_shrinks(x, y)
   }
 
   (dividends, divisors) = (@parts_by_sign(reading), divisor.parts_by_sign(reading))
-  var ranges = [Range.empty(@width); 16]
+  var ranges = [Range.empty(@width); 16]  // One for each of the 4 by 4 pairs of parts.
   for at in 0..16 {
-    invariant every range in ranges { range.width == @width }
-    invariant every done in 0..at {
-      ranges[done] == divide_parts(dividends[done / 4], divisors[done % 4], wanted, @width)
-    }
-
     ranges[at] = divide_parts(dividends[at / 4], divisors[at % 4], wanted, @width)
   }
 
@@ -152,6 +145,7 @@ fn Magnitudes.quotients(self, divisor: Magnitudes) -> Magnitudes {
   claim every x: i128, y: i128 {
     if @holds(x) and divisor.holds(y) { result.holds(x / y) }
   } by {
+    // A quotient's magnitude grows with the dividend's, and shrinks with the divisor's.
     division_by_magnitudes(x, y)
     quotient_grows(@low, divisor.high, max(x, -x), max(y, -y))
     quotient_grows(max(x, -x), max(y, -y), @high, divisor.low)
@@ -168,8 +162,6 @@ fn Magnitudes.remainders(self, divisor: Magnitudes) -> Magnitudes {
   require divisor.low > 0
   claim every x: i128, y: i128 {
     if @holds(x) and divisor.holds(y) { result.holds(x % y) }
-  } by {
-    division_by_magnitudes(x, y)
   }
 
   quotients = @quotients(divisor)

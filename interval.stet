@@ -27,6 +27,7 @@ internal fn Interval.times(self, other: Interval) -> Interval? {
   claim every x: i128, y: i128 {
     if @holds(x) and other.holds(y) and result is some(products) { products.holds(x * y) }
   } by {
+    // Moving one factor at a time to an end shows that the extremes are at the corners.
     product_is_between(@low, x, @high, y)
     product_is_between(other.low, y, other.high, @low)
     product_is_between(other.low, y, other.high, @high)

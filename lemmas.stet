@@ -51,27 +51,14 @@ pub proof fn division_by_magnitudes(x: Int, y: Int) {
   claim x % y == if x < 0 { -(a % b) } else { a % b }
 }
 
-pub proof fn division_shrinks(x: Int, y: Int) {
-  require y != 0
-  claim min(x, 0) <= x % y <= max(x, 0)
-  claim if y > 0 { min(x, 0) <= x / y <= max(x, 0) }
-  claim if y == -1 { x / y == -x }
-  claim if y < -1 { min(-x, 0) <= 2 * (x / y) <= max(-x, 0) }
-}
-
 pub proof fn shift_clears_low_bits(x: Int, distance: Int, width: Width) {
   require 0 <= distance <= 64
   claim word_of(x * (1 << distance), width) <= max((1 << width) - (1 << distance), 0)
 
   if distance <= width {
-    shift_of_sum(distance, width - distance)
     spec rest = x - turns_in(x * (1 << distance), width) * (1 << (width - distance))
     prove word_of(x * (1 << distance), width) == rest * (1 << distance)
     prove rest < 1 << (width - distance)
-    mul_monotonic(rest + 1, 1 << (width - distance), 1 << distance)
-  } else {
-    shift_of_sum(width, distance - width)
-    whole_turns(0, x * (1 << (distance - width)), width)
   }
 }
 
@@ -93,6 +80,5 @@ pub proof fn low_bits_wrap_alike(x: Int, y: Int, wide: Width, narrow: Width) {
   require narrow <= wide, word_of(x, wide) == word_of(y, wide)
   claim word_of(x, narrow) == word_of(y, narrow)
 
-  shift_of_sum(narrow, wide - narrow)
   whole_turns(y, (turns_in(x, wide) - turns_in(y, wide)) * (1 << (wide - narrow)), narrow)
 }

@@ -8,8 +8,6 @@ import ./wordrange { Range, Reading }
 pub proof fn join_ignores_order(a: Range, b: Range) {
   require a.width == b.width
   claim a.join(b) == b.join(a)
-
-  prove a.join(b).is_or_beats(b.join(a)) and b.join(a).is_or_beats(a.join(b))
 }
 
 pub proof fn wrapped_sum_is_kept(a: Range, b: Range, x: u64, y: u64) {

@@ -40,7 +40,6 @@ pub fn Range.join_all(width: Width, ranges: [Range]) -> Range {
 
   var best = Range.empty(width)
   for at, start in ranges {
-    invariant best.width == width
     invariant if best.is_empty() {
       every range in ranges[..at] { range.is_empty() }
     } else {
@@ -99,10 +98,7 @@ fn Range.stretched_over_all(self, ranges: [Range]) -> Range {
   claim every range in ranges { result.holds_all(range) }
 
   var cover = self
-  for at, range in ranges {
-    invariant cover.width == @width and cover.has_words
-    invariant every done in ranges[..at] { cover.holds_all(done) }
-
+  for range in ranges {
     if range.has_words { cover = cover.stretched_over(range) }
   }
 

@@ -87,6 +87,7 @@ fn shift_piece_right(piece: Interval?, least: Distance, most: Distance, width: W
   prove every x: i128, distance: Distance {
     if low <= x <= high and least <= distance <= most { lowest <= halved(x, distance) <= highest }
   } by {
+    // The number stays between the two ends, and each end between its own two extremes.
     halving_keeps_order(low, x, distance)
     halving_keeps_order(x, high, distance)
     halving_shrinks(low, least, distance)
@@ -95,7 +96,6 @@ fn shift_piece_right(piece: Interval?, least: Distance, most: Distance, width: W
     halving_shrinks(high, distance, most)
   }
 
-  prove lowest <= halved(low, least) <= highest
   Range.of_numbers(width, lowest, highest)
 }
 
