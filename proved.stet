@@ -5,6 +5,12 @@
 
 import ./wordrange { Range, Reading }
 
+// A checker can use `==` to see that a loop's range has settled.
+pub proof fn same_words_are_equal(a: Range, b: Range) {
+  require a.width == b.width
+  claim (a == b) == (a.covers(b) and b.covers(a))
+}
+
 pub proof fn join_ignores_order(a: Range, b: Range) {
   require a.width == b.width
   claim a.join(b) == b.join(a)

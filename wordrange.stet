@@ -98,12 +98,24 @@ pub fn Range.constant(width: Width, number: i128) -> Range {
   Range(width, word, word)
 }
 
-pub fn Range.is_empty(self) -> Bool { not @has_words }
+pub fn Range.is_empty(self) -> Bool {
+  claim result == every word: u64 { not @holds(word) }
 
-pub fn Range.is_full(self) -> Bool { @first == 0 and @last == max_word(@width) }
+  prove @has_words == @holds(@first)
+  not @has_words
+}
+
+pub fn Range.is_full(self) -> Bool {
+  claim result == every word: u64 { @holds(word) == (word < 1 << @width) }
+
+  prove (@first == 0 and @last == max_word(@width)) or not @holds(wrap(@last + 1, @width))
+  @first == 0 and @last == max_word(@width)
+}
 
 // The number of words in the range.
 pub fn Range.size(self) -> i128 {
+  claim result == @count_below(1 << @width)
+
   if @is_empty() { return 0 }
   count = i128(@last) - @first + 1
   if @first <= @last { count } else { count + word_count(@width) }
@@ -111,11 +123,18 @@ pub fn Range.size(self) -> i128 {
 
 // The first and the last word, or none if the range is empty.
 pub fn Range.ends(self) -> (u64, u64)? {
+  claim (result is none) == @is_empty()
+  claim if result is some((first, last)) {
+    max(first, last) < 1 << @width and Range(@width, first, last) == self
+  }
+
   if @is_empty() { none } else { (@first, @last) }
 }
 
 // The range's word, if it has exactly one.
 pub fn Range.only_word(self) -> u64? {
+  claim every word: u64 { (result == word) == (@size() == 1 and @holds(word)) }
+
   if @has_words and @first == @last { @first } else { none }
 }
 
@@ -158,6 +177,24 @@ spec fn is_between(word: Int, first: Int, last: Int, width: Width) -> Bool {
 
 pub spec fn Range.holds(self, word: Int) -> Bool {
   @has_words and is_between(word, @first, @last, @width)
+}
+
+// How many of the words below a limit it holds, counted one by one.
+spec fn Range.count_below(self, limit: Int) -> Int {
+  opaque
+
+  require 0 <= limit <= 1 << @width
+  claim result
+    == if not @has_words {
+      0
+    } else if @first <= @last {
+      min(limit, @last + 1) - min(limit, @first)
+    } else {
+      min(limit, @last + 1) + max(limit - @first, 0)
+    }
+
+  if limit == 0 { return 0 }
+  @count_below(limit - 1) + Int(@holds(limit - 1))
 }
 
 // Whether it holds the word that a number wraps to.
