@@ -1,7 +1,7 @@
 import wordrange { Outcome, Range, Reading }
 import ./model {
-  Run, all_ranges, all_runs, best_outcome, each_sample_pair, expect_all_allowed, expect_allowed,
-  to_word,
+  Run, all_ranges, all_runs, best_outcome, each_sample_pair, each_short_pair, expect_all_allowed,
+  expect_allowed, to_word, wide_outcome,
 }
 
 test "sums, differences and negations of small ranges are the best that there could be" {
@@ -15,6 +15,27 @@ test "sums, differences and negations of small ranges are the best that there co
       expect a.range.subtract(b.range, reading) == best_outcome(all, differences)
     }
   }
+}
+
+test "sums, differences and negations of short ranges of wide words are the best too" {
+  reading = each(Reading.all)
+  each_short_pair((width, a, b) => {
+    sums = all_runs(a, b, reading, (x, y) => x + y)
+    differences = all_runs(a, b, reading, (x, y) => x - y)
+    expect a.range.add(b.range, reading) == wide_outcome(width, sums)
+    expect a.range.subtract(b.range, reading) == wide_outcome(width, differences)
+    expect a.range.negate(reading) == wide_outcome(width, all_runs(a, a, reading, (x, _) => -x))
+  })
+}
+
+test "negating keeps a range's size, and doing it twice gives the range back, at any width" {
+  reading = each(Reading.all)
+  each_sample_pair((width, a, _) => {
+    negated = a.range.negate(reading)
+    expect_allowed(negated, Run.of(-a.number(reading), width, reading))
+    expect negated.range.size() == a.range.size()
+    expect negated.range.negate(reading).range == a.range
+  })
 }
 
 test "no sum or difference is left out, at any width" {

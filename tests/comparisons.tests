@@ -1,5 +1,7 @@
 import wordrange { Comparison, Range, Reading }
-import ./model { Listed, all_ranges, each_sample_pair, shortest_cover, to_number }
+import ./model {
+  Listed, all_ranges, each_sample_pair, each_short_pair, shortest_cover, to_number, wide_cover,
+}
 
 fn is_true(x: i128, comparison: Comparison, y: i128) -> Bool {
   if x < y { return comparison is :less | :less_or_equal | :not_equal }
@@ -10,9 +12,31 @@ fn is_true(x: i128, comparison: Comparison, y: i128) -> Bool {
   comparison is :equal | :less_or_equal | :greater_or_equal
 }
 
-fn best_narrowing(all: [Listed], original: Range, words: [u64]) -> Range {
-  best = shortest_cover(all, words)
+fn best_narrowing(original: Range, best: Range) -> Range {
   if best.size() == original.size() { original } else { best }
+}
+
+// What assume should give, found by trying every pair of words.
+fn best_sides(
+  a: Listed,
+  comparison: Comparison,
+  b: Listed,
+  reading: Reading,
+  cover: fn([u64]) -> Range,
+) -> (Range, Range)? {
+  width = a.range.width
+  var lefts = List<u64>(), rights = List<u64>()
+  for x in a.words {
+    for y in b.words {
+      if is_true(to_number(x, width, reading), comparison, to_number(y, width, reading)) {
+        lefts.push_unique(x)
+        rights.push_unique(y)
+      }
+    }
+  }
+
+  if lefts.is_empty() { return none }
+  (best_narrowing(a.range, cover(lefts)), best_narrowing(b.range, cover(rights)))
 }
 
 test "small ranges are narrowed as far as they can be" {
@@ -20,20 +44,36 @@ test "small ranges are narrowed as far as they can be" {
   all = all_ranges(width)
   for a in all {
     for b in all {
-      var lefts = List<u64>(), rights = List<u64>()
-      for x in a.words {
-        for y in b.words {
-          if is_true(to_number(x, width, reading), comparison, to_number(y, width, reading)) {
-            lefts.push_unique(x)
-            rights.push_unique(y)
-          }
-        }
-      }
-
-      best = (best_narrowing(all, a.range, lefts), best_narrowing(all, b.range, rights))
       expect a.range.assume(comparison, b.range, reading)
-        == if lefts.is_empty() { none } else { best }
+        == best_sides(a, comparison, b, reading, words => shortest_cover(all, words))
     }
+  }
+}
+
+test "short ranges of wide words are narrowed as far as they can be" {
+  (comparison, reading) = (each(Comparison.all), each(Reading.all))
+  each_short_pair((width, a, b) => {
+    expect a.range.assume(comparison, b.range, reading)
+      == best_sides(a, comparison, b, reading, words => wide_cover(width, words))
+  })
+}
+
+test "each comparison with a constant narrows a value that nothing is known about" {
+  (width, reading) = (each(8, 16, 32, 64), each(Reading.all))
+  least = if reading is :signed { -(i128(1) << (width - 1)) } else { i128(0) }
+  greatest = least + (i128(1) << width) - 1
+  (unknown, ten) = (Range.full(width), Range.constant(width, 10))
+  for comparison in Comparison.all {
+    expected = match comparison {
+      :equal => ten
+      :not_equal => Range(width, 11, 9)
+      :less => Range.of_numbers(width, least, 9)
+      :less_or_equal => Range.of_numbers(width, least, 10)
+      :greater => Range.of_numbers(width, 11, greatest)
+      :greater_or_equal => Range.of_numbers(width, 10, greatest)
+    }
+
+    expect unknown.assume(comparison, ten, reading) == (expected, ten)
   }
 }
 

@@ -118,3 +118,56 @@ pub fn expect_all_allowed(outcome: Outcome, runs: [Run]) {
   expect outcome.may_overflow == runs.any(run => run.overflows)
   expect outcome.range.is_empty() == runs.is_empty()
 }
+
+// A range of up to 6 words. Most start near a seam, or near another word that's given.
+fn Listed.draw(edit rng: random.Rng, width: Width, neighbor: u64) -> Listed {
+  landmark: i128 = match rng.below(4) {
+    0 => neighbor
+    1 => i128(rng.below(2)) << (width - 1)
+    2 => i128(2 * rng.below(2) - 1) << rng.below(width)  // A seam of a narrower width.
+    else => rng.next()
+  }
+
+  first = landmark + rng.below(12) - 8
+  words = List.filled_by(1 + rng.below(6), step => to_word(first + step, width))
+  Listed { range: Range(width, words[0], words[words.size - 1]), words }
+}
+
+// Checks pairs of ranges that are short enough to list, at the widths that machines have.
+pub fn each_short_pair(check: fn(Width, Listed, Listed)) {
+  var rng = random.new(1)
+  for width in [8, 16, 32, 64] {
+    for _ in 0..500 {
+      a = Listed.draw(edit rng, width, 0)
+      check(width, a, Listed.draw(edit rng, width, a.words[0]))
+    }
+  }
+}
+
+// What shortest_cover finds, at a width that has too many ranges to search. It tries starting at
+// each of the words.
+pub fn wide_cover(width: Width, words: [u64]) -> Range {
+  stretches = words.map(first => (reach(width, first, words), first))
+  (length, first) = stretches.min() else return Range.empty(width)
+  Range(width, first, to_word(i128(first) + length, width))
+}
+
+// How far around the circle it is from one word to the farthest of the others.
+fn reach(width: Width, first: u64, words: [u64]) -> u64 {
+  words.map(word => to_word(i128(word) - first, width)).max() else 0
+}
+
+pub fn wide_outcome(width: Width, runs: [Run]) -> Outcome {
+  Outcome {
+    range: wide_cover(width, runs.map(run => run.word)),
+    may_overflow: runs.any(run => run.overflows),
+  }
+}
+
+test "the two ways to find the shortest cover agree" {
+  all = all_ranges(3)
+  for subset in u64(0)..256 {
+    words = List.filled_by(8, word => u64(word)).filter(word => (subset >> word) % 2 == 1)
+    expect wide_cover(3, words) == shortest_cover(all, words)
+  }
+}

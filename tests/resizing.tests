@@ -1,5 +1,8 @@
 import wordrange { Outcome, Range, Reading }
-import ./model { Run, all_ranges, best_outcome, each_sample_pair, expect_allowed, to_number }
+import ./model {
+  Run, all_ranges, best_outcome, each_sample_pair, each_short_pair, expect_allowed, to_number,
+  wide_outcome,
+}
 
 test "small ranges are truncated and extended to the best that there could be" {
   (from, to, reading) = (each(1..=4), each(1..=4), each(Reading.all))
@@ -14,6 +17,18 @@ test "small ranges are truncated and extended to the best that there could be" {
       expect a.range.extend(to, reading) == best_outcome(all, runs)
     }
   }
+}
+
+test "short ranges of wide words are truncated and extended to the best too" {
+  (to, reading) = (each(1, 8, 16, 32, 64), each(Reading.all))
+  each_short_pair((from, a, _) => {
+    runs = a.words.map(word => Run.of(to_number(word, from, reading), to, reading))
+    if to <= from {
+      expect a.range.truncate(to, reading) == wide_outcome(to, runs)
+    }
+
+    if to >= from { expect a.range.extend(to, reading) == wide_outcome(to, runs) }
+  })
 }
 
 test "no truncated or extended word is left out, from any width" {

@@ -1,5 +1,5 @@
 import wordrange { Range }
-import ./model { all_ranges, shortest_cover }
+import ./model { all_ranges, each_short_pair, shortest_cover, wide_cover }
 
 test "covers, join and meet agree with a search of all small ranges" {
   all = all_ranges(each(1..=3))
@@ -10,6 +10,16 @@ test "covers, join and meet agree with a search of all small ranges" {
       expect a.range.meet(b.range) == shortest_cover(all, a.words.filter(word => b.words.has(word)))
     }
   }
+}
+
+test "short ranges of wide words join and meet in the shortest range" {
+  each_short_pair((width, a, b) => {
+    words = a.words + b.words
+    constants = words.map(word => Range.constant(width, word))
+    expect a.range.join(b.range) == wide_cover(width, words)
+    expect Range.join_all(width, constants) == wide_cover(width, words)
+    expect a.range.meet(b.range) == wide_cover(width, a.words.filter(word => b.words.has(word)))
+  })
 }
 
 test "a join goes over whichever seam makes it shorter" {
