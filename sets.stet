@@ -37,6 +37,9 @@ pub fn Range.join_all(width: Width, ranges: [Range]) -> Range {
   require every range in ranges { range.width == width }
   claim result.width == width
   claim every range in ranges { result.holds_all(range) }
+  claim every rival: Range {
+    if rival.width == width and rival.covers_each(ranges) { result.is_or_beats(rival) }
+  }
 
   var best = Range.empty(width)
   for at, start in ranges {
@@ -46,9 +49,30 @@ pub fn Range.join_all(width: Width, ranges: [Range]) -> Range {
       every range in ranges { best.holds_all(range) }
     }
 
+    invariant best.is_empty() or any range in ranges { range.has_words }
+    invariant every rival: Range {
+      if rival.width == width
+          and rival.covers_each(ranges)
+          and rival.starts_with_any(ranges[..at]) {
+        best.has_words and best.is_or_beats(rival)
+      }
+    }
+
     if start.is_empty() { continue }
     candidate = start.stretched_over_all(ranges)
+    prove every rival: Range {
+      if rival.continues(start) and rival.covers_each(ranges) { candidate.is_or_beats(rival) }
+    } by {
+      subset_is_no_longer(candidate, rival)
+    }
+
     best = if best.is_empty() { candidate } else { shorter(best, candidate) }
+  }
+
+  prove every rival: Range {
+    if rival.width == width and rival.covers_each(ranges) { best.is_or_beats(rival) }
+  } by {
+    other_starts_are_no_better(best, rival, ranges)
   }
 
   best
@@ -59,11 +83,17 @@ pub fn Range.join_all(width: Width, ranges: [Range]) -> Range {
 pub fn Range.meet(self, other: Range) -> Range {
   require @width == other.width
   claim result.width == @width
-  claim every word: u64 {
-    if @holds(word) and other.holds(word) { result.holds(word) }
-  }
-
+  claim result.holds_overlap(self, other)
   claim result.is_or_beats(self) and result.is_or_beats(other)
+  claim every rival: Range {
+    if rival.width == @width and rival.holds_overlap(self, other) { result.is_or_beats(rival) }
+  } by {
+    // If a rival lacks any word of a stretch, it lacks the first or the one just after its own end.
+    spec gap = wrap(rival.last + 1, @width)
+    prove rival.is_full() or not (@holds(gap) and other.holds(gap))
+    prove if @holds(other.first) and other.has_words { rival.holds(other.first) }
+    prove if other.holds(@first) and @has_words { rival.holds(@first) }
+  }
 
   if @is_empty() or other.is_empty() { return Range.empty(@width) }
   match (other.has(@first), @has(other.first)) {
@@ -87,6 +117,11 @@ fn Range.stretched_over(self, other: Range) -> Range {
   proved require @width == other.width and @has_words
   claim result.width == @width and result.has_words
   claim result.holds_all(self) and result.holds_all(other)
+  claim every rival: Range {
+    if rival.continues(self) and other.has_words and rival.covers(other) { rival.covers(result) }
+  }
+
+  claim result.first == @first or result.is_full()
 
   if @steps_to(other.first) > @steps_to(other.last) { return Range.full(@width) }
   if @has(other.last) { self } else { Range(@width, @first, other.last) }
@@ -96,9 +131,19 @@ fn Range.stretched_over_all(self, ranges: [Range]) -> Range {
   proved require @has_words and every range in ranges { range.width == @width }
   claim result.width == @width and result.has_words
   claim every range in ranges { result.holds_all(range) }
+  claim every rival: Range {
+    if rival.continues(self) and rival.covers_each(ranges) { rival.covers(result) }
+  }
 
   var cover = self
   for range in ranges {
+    invariant cover.width == @width
+      and cover.has_words
+      and (cover.first == @first or cover.is_full())
+    invariant every rival: Range {
+      if rival.continues(self) and rival.covers_each(ranges) { rival.covers(cover) }
+    }
+
     if range.has_words { cover = cover.stretched_over(range) }
   }
 
@@ -111,6 +156,10 @@ fn Range.stopped_at(self, word: u64) -> Range {
 }
 
 fn shorter(a: Range, b: Range) -> Range {
+  proved require a.width == b.width and a.has_words and b.has_words
+  claim result == a or result == b
+  claim result.is_or_beats(a) and result.is_or_beats(b)
+
   if (a.steps_to(a.last), a.first) <= (b.steps_to(b.last), b.first) { a } else { b }
 }
 
@@ -123,4 +172,24 @@ pub spec fn Range.holds_all(self, other: Range) -> Bool {
   every word: u64 {
     if other.holds(word) { @holds(word) }
   }
+}
+
+// Whether it holds every word that's in both of two ranges.
+pub spec fn Range.holds_overlap(self, a: Range, b: Range) -> Bool {
+  every word: u64 {
+    if a.holds(word) and b.holds(word) { @holds(word) }
+  }
+}
+
+pub spec fn Range.covers_each(self, ranges: [Range]) -> Bool {
+  every range in ranges { range.width == @width and @covers(range) }
+}
+
+// Whether it starts where another range does, and goes at least as far.
+spec fn Range.continues(self, other: Range) -> Bool {
+  @width == other.width and @first == other.first and @covers(other)
+}
+
+spec fn Range.starts_with_any(self, ranges: [Range]) -> Bool {
+  any range in ranges { range.has_words and range.first == @first }
 }

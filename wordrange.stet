@@ -7,6 +7,7 @@
 pub module
 
 part arithmetic, comparisons, division, resizing, seams, sets, shifts
+part proofs/covers
 
 must not panic
 
