@@ -39,8 +39,43 @@ pub fn Range.assume(
 
   claim if result is some((left, right)) { left.narrows(self) and right.narrows(other) }
 
+  // It only gives ranges if the comparison can hold.
+  claim result is none or any x: i128, y: i128 {
+    @holds_number(x, reading) and other.holds_number(y, reading) and comparison.holds(x, y)
+  }
+
+  // No shorter range would do for either side.
+  claim every rival: Range {
+    if result is some((left, _)) and rival.keeps_left(self, comparison, other, reading) {
+      left.size() <= rival.size()
+    }
+  } by {
+    rival_keeps_partners(rival, self, comparison, other, reading)
+  }
+
+  claim every rival: Range {
+    if result is some((_, right))
+        and rival.keeps_left(other, comparison.mirrored(), self, reading) {
+      right.size() <= rival.size()
+    }
+  } by {
+    rival_keeps_partners(rival, other, comparison.mirrored(), self, reading)
+  }
+
   left = @narrowed_to(other.partners(comparison, reading))
   right = other.narrowed_to(@partners(comparison.mirrored(), reading))
+  prove every word: u64 {
+    if @holds(word) and other.partners(comparison, reading).holds(word) {
+      any x: i128, y: i128 {
+        @holds_number(x, reading) and other.holds_number(y, reading) and comparison.holds(x, y)
+      }
+    }
+  } by {
+    spec number = read_word(word, @width, reading)
+    prove @holds_number(number, reading)
+      and other.partners(comparison, reading).holds_number(number, reading)
+  }
+
   if left.is_empty() or right.is_empty() { none } else { (left, right) }
 }
 
@@ -68,6 +103,13 @@ fn Range.partners(self, comparison: Comparison, reading: Reading) -> Range {
     whole_turns(x, 1, @width)
   }
 
+  claim every x: i128 {
+    if result.holds_number(x, reading) {
+      y = @best_partner(x, comparison, reading)
+      @holds_number(y, reading) and comparison.holds(x, y)
+    }
+  }
+
   Interval { low, high } = @bounds(reading) else return self
   (least, greatest) = (least_number(@width, reading), greatest_number(@width, reading))
   (from, to) = match comparison {
@@ -80,7 +122,20 @@ fn Range.partners(self, comparison: Comparison, reading: Reading) -> Range {
     :greater_or_equal => (low, greatest)
   }
 
-  if from <= to { Range.of_numbers(@width, from, to) } else { Range.empty(@width) }
+  if from > to { return Range.empty(@width) }
+  partners = Range.of_numbers(@width, from, to)
+  prove every x: i128 {
+    if partners.holds_number(x, reading) { comparison.holds(x, low) or comparison.holds(x, high) }
+  }
+
+  partners
+}
+
+// If `x comparison y` holds for any y in this range, then it holds for this one.
+spec fn Range.best_partner(self, x: i128, comparison: Comparison, reading: Reading) -> i128 {
+  Interval { low, high } = @bounds(reading) else return x
+  if comparison is :equal { return x }
+  if comparison.holds(x, low) { low } else { high }
 }
 
 fn Range.narrowed_to(self, allowed: Range) -> Range {
@@ -89,6 +144,14 @@ fn Range.narrowed_to(self, allowed: Range) -> Range {
   claim every word: u64 {
     if @holds(word) and allowed.holds(word) { result.holds(word) }
   }
+
+  claim every rival: Range {
+    if rival.width == @width and rival.holds_overlap(self, allowed) {
+      result.size() <= rival.size()
+    }
+  }
+
+  claim result.is_empty() or any word: u64 { @holds(word) and allowed.holds(word) }
 
   narrowed = @meet(allowed)
   if narrowed.size() < @size() { narrowed } else { self }
@@ -107,4 +170,20 @@ pub spec fn Comparison.holds(self, x: Int, y: Int) -> Bool {
 
 pub spec fn Range.narrows(self, original: Range) -> Bool {
   self == original or (@width == original.width and @size() < original.size())
+}
+
+// Whether it holds each number x of the left range for which `x comparison y` holds, with some y of
+// the right one.
+spec fn Range.keeps_left(
+  self,
+  left: Range,
+  comparison: Comparison,
+  right: Range,
+  reading: Reading,
+) -> Bool {
+  @width == left.width and every x: i128, y: i128 {
+    if left.holds_number(x, reading) and right.holds_number(y, reading) and comparison.holds(x, y) {
+      @holds_number(x, reading)
+    }
+  }
 }
