@@ -5,11 +5,17 @@ part of wordrange
 
 pub fn Range.add(self, other: Range, reading: Reading) -> Outcome {
   require @width == other.width
-  claim result.range.width == @width
+  claim result.range.width == @width and not result.may_be_undefined
   claim every x: i128, y: i128 {
     if @holds_number(x, reading) and other.holds_number(y, reading) {
       result.allows(x + y, reading)
     }
+  }
+
+  claim result.may_overflow == any x: i128, y: i128 {
+    @holds_number(x, reading)
+      and other.holds_number(y, reading)
+      and not fits(x + y, @width, reading)
   }
 
   (some(a), some(b)) = (@bounds(reading), other.bounds(reading)) else return Outcome.empty(@width)
@@ -26,11 +32,17 @@ pub fn Range.add(self, other: Range, reading: Reading) -> Outcome {
 
 pub fn Range.subtract(self, other: Range, reading: Reading) -> Outcome {
   require @width == other.width
-  claim result.range.width == @width
+  claim result.range.width == @width and not result.may_be_undefined
   claim every x: i128, y: i128 {
     if @holds_number(x, reading) and other.holds_number(y, reading) {
       result.allows(x - y, reading)
     }
+  }
+
+  claim result.may_overflow == any x: i128, y: i128 {
+    @holds_number(x, reading)
+      and other.holds_number(y, reading)
+      and not fits(x - y, @width, reading)
   }
 
   (some(a), some(b)) = (@bounds(reading), other.bounds(reading)) else return Outcome.empty(@width)
@@ -46,10 +58,13 @@ pub fn Range.subtract(self, other: Range, reading: Reading) -> Outcome {
 }
 
 pub fn Range.negate(self, reading: Reading) -> Outcome {
-  claim result.range.width == @width
+  claim result.range.width == @width and not result.may_be_undefined
   claim every x: i128 {
     if @holds_number(x, reading) { result.allows(-x, reading) }
   }
+
+  claim result.may_overflow
+    == any x: i128 { @holds_number(x, reading) and not fits(-x, @width, reading) }
 
   zero = Range(@width, 0, 0)
   zero.subtract(self, reading)
@@ -57,11 +72,17 @@ pub fn Range.negate(self, reading: Reading) -> Outcome {
 
 pub fn Range.multiply(self, other: Range, reading: Reading) -> Outcome {
   require @width == other.width
-  claim result.range.width == @width
+  claim result.range.width == @width and not result.may_be_undefined
   claim every x: i128, y: i128 {
     if @holds_number(x, reading) and other.holds_number(y, reading) {
       result.allows(x * y, reading)
     }
+  }
+
+  claim result.may_overflow == any x: i128, y: i128 {
+    @holds_number(x, reading)
+      and other.holds_number(y, reading)
+      and not fits(x * y, @width, reading)
   }
 
   (some(a), some(b)) = (@bounds(reading), other.bounds(reading)) else return Outcome.empty(@width)
@@ -94,6 +115,8 @@ fn products_overflow(a: Interval, b: Interval, width: Width, reading: Reading) -
   claim every x: i128, y: i128 {
     if a.holds(x) and b.holds(y) { result or fits(x * y, width, reading) }
   }
+
+  claim result == any x in [a.low, a.high], y in [b.low, b.high] { not fits(x * y, width, reading) }
 
   products = a.times(b) else return true
   overflows(products, width, reading)

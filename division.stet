@@ -14,6 +14,9 @@ pub fn Range.divide(self, divisor: Range, reading: Reading) -> Outcome {
     }
   }
 
+  claim result.may_be_undefined == (not @is_empty() and divisor.holds(0))
+  claim result.may_overflow == @has_overflowing_quotient(divisor, reading)
+
   @division(divisor, reading, :quotient)
 }
 
@@ -32,7 +35,19 @@ pub fn Range.remainder(self, divisor: Range, reading: Reading) -> Outcome {
     }
   }
 
+  claim result.may_be_undefined == (not @is_empty() and divisor.holds(0))
+  claim result.may_overflow == @has_overflowing_quotient(divisor, reading)
+
   @division(divisor, reading, :remainder)
+}
+
+spec fn Range.has_overflowing_quotient(self, divisor: Range, reading: Reading) -> Bool {
+  any x: i128, y: i128 {
+    @holds_number(x, reading)
+      and divisor.holds_number(y, reading)
+      and y != 0
+      and not fits(x / y, @width, reading)
+  }
 }
 
 type Wanted = quotient | remainder
@@ -60,6 +75,12 @@ fn Range.division(self, divisor: Range, reading: Reading, wanted: Wanted) -> Out
     if @holds_number(x, reading) and divisor.holds_number(y, reading) and y != 0 {
       fits(x % y, @width, reading) and (result.may_overflow or fits(x / y, @width, reading))
     }
+  }
+
+  claim if result.may_overflow { @has_overflowing_quotient(divisor, reading) } by {
+    spec least = least_number(@width, reading)
+    prove @holds_number(least, reading) and divisor.holds_number(-1, reading)
+    prove not fits(least / -1, @width, reading)
   }
 
   (dividends, divisors) = (@parts_by_sign(reading), divisor.parts_by_sign(reading))

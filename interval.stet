@@ -33,6 +33,13 @@ internal fn Interval.times(self, other: Interval) -> Interval? {
     product_is_between(other.low, y, other.high, @high)
   }
 
+  spec corners = [@low * other.low, @low * other.high, @high * other.low, @high * other.high]
+  claim if result is some(products) {
+    corners.has(products.low) and corners.has(products.high)
+  } else {
+    any corner in corners { corner < i128.min_value() or corner > i128.max_value() }
+  }
+
   (a, b) = (try @low.checked_mul(other.low), try @low.checked_mul(other.high))
   (c, d) = (try @high.checked_mul(other.low), try @high.checked_mul(other.high))
   Interval { low: min(min(a, b), min(c, d)), high: max(max(a, b), max(c, d)) }

@@ -6,12 +6,15 @@ part of wordrange
 // which is all that the reading decides.
 pub fn Range.truncate(self, width: Width, reading: Reading) -> Outcome {
   require width <= @width
-  claim result.range.width == width
+  claim result.range.width == width and not result.may_be_undefined
   claim every x: i128 {
     if @holds_number(x, reading) { result.allows(x, reading) }
   } by {
     low_bits_wrap_alike(x, @unrolled_number(x, reading), @width, width)
   }
+
+  claim result.may_overflow
+    == any x: i128 { @holds_number(x, reading) and not fits(x, width, reading) }
 
   bounds = @bounds(reading) else return Outcome.empty(width)
   Outcome {
@@ -24,7 +27,7 @@ pub fn Range.truncate(self, width: Width, reading: Reading) -> Outcome {
 // the unsigned reading, and sign extension under the signed one.
 pub fn Range.extend(self, width: Width, reading: Reading) -> Outcome {
   require width >= @width
-  claim result.range.width == width and not result.may_overflow
+  claim result.range.width == width and not result.may_overflow and not result.may_be_undefined
   claim every x: i128 {
     if @holds_number(x, reading) { result.allows(x, reading) }
   }

@@ -14,6 +14,14 @@ pub fn Range.shift_left(self, count: Range, reading: Reading) -> Outcome {
     }
   }
 
+  claim result.may_be_undefined == (not @is_empty() and count.reaches(@width))
+  claim result.may_overflow == any x: i128, n: u64, distance: Distance {
+    @holds_number(x, reading)
+      and count.holds(n)
+      and may_shift_by(n, distance, @width)
+      and not fits(x * (1 << distance), @width, reading)
+  }
+
   (some(bounds), some(counts)) =
     (@bounds(reading), count.bounds(:unsigned)) else return Outcome.empty(@width)
   (least, most) = distances(counts, @width)
@@ -28,6 +36,9 @@ pub fn Range.shift_left(self, count: Range, reading: Reading) -> Outcome {
     shift_clears_low_bits(x, distance, @width)
   }
 
+  prove count.holds(u64(counts.low)) and count.holds(u64(counts.high))
+  prove may_shift_by(counts.high, most, @width)
+  prove may_shift_by(counts.low, least, @width) or may_shift_by(counts.high, least, @width)
   Outcome {
     range: if products.is_full() { multiples } else { products },
     may_overflow: products_overflow(bounds, factors, @width, reading),
@@ -45,6 +56,8 @@ pub fn Range.shift_right(self, count: Range, reading: Reading) -> Outcome {
     }
   }
 
+  claim result.may_be_undefined == (not @is_empty() and count.reaches(@width))
+
   if @is_empty() { return Outcome.empty(@width) }
   counts = count.bounds(:unsigned) else return Outcome.empty(@width)
   (least, most) = distances(counts, @width)
@@ -61,6 +74,10 @@ type Distance = Int where 0 <= it <= 64
 
 spec fn may_shift_by(count: Int, distance: Distance, width: Width) -> Bool {
   if count < width { distance == count } else { distance <= width }
+}
+
+spec fn Range.reaches(self, limit: Int) -> Bool {
+  any word: u64 { @holds(word) and word >= limit }
 }
 
 // The least and the most that some counts may shift by.
