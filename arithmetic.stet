@@ -12,6 +12,12 @@ pub fn Range.add(self, other: Range, reading: Reading) -> Outcome {
     }
   }
 
+  claim every word: u64 {
+    if result.range.holds(word) { is_sum(word, self, other, reading) }
+  } by {
+    sum_has_operands(word, self, other, reading)
+  }
+
   claim result.may_overflow == any x: i128, y: i128 {
     @holds_number(x, reading)
       and other.holds_number(y, reading)
@@ -39,6 +45,12 @@ pub fn Range.subtract(self, other: Range, reading: Reading) -> Outcome {
     }
   }
 
+  claim every word: u64 {
+    if result.range.holds(word) { is_difference(word, self, other, reading) }
+  } by {
+    difference_has_operands(word, self, other, reading)
+  }
+
   claim result.may_overflow == any x: i128, y: i128 {
     @holds_number(x, reading)
       and other.holds_number(y, reading)
@@ -61,6 +73,12 @@ pub fn Range.negate(self, reading: Reading) -> Outcome {
   claim result.range.width == @width and not result.may_be_undefined
   claim every x: i128 {
     if @holds_number(x, reading) { result.allows(-x, reading) }
+  }
+
+  claim every word: u64 {
+    if result.range.holds(word) {
+      any x: i128 { @holds_number(x, reading) and word_of(-x, @width) == word }
+    }
   }
 
   claim result.may_overflow
@@ -120,4 +138,16 @@ fn products_overflow(a: Interval, b: Interval, width: Width, reading: Reading) -
 
   products = a.times(b) else return true
   overflows(products, width, reading)
+}
+
+spec fn is_sum(word: u64, a: Range, b: Range, reading: Reading) -> Bool {
+  any x: i128, y: i128 {
+    a.holds_number(x, reading) and b.holds_number(y, reading) and word_of(x + y, a.width) == word
+  }
+}
+
+spec fn is_difference(word: u64, a: Range, b: Range, reading: Reading) -> Bool {
+  any x: i128, y: i128 {
+    a.holds_number(x, reading) and b.holds_number(y, reading) and word_of(x - y, a.width) == word
+  }
 }

@@ -11,6 +11,12 @@ pub proof fn same_words_are_equal(a: Range, b: Range) {
   claim (a == b) == (a.covers(b) and b.covers(a))
 }
 
+// A result that has only words that its operation can produce is the shortest there could be.
+pub proof fn more_words_make_a_longer_range(a: Range, b: Range) {
+  require a.width == b.width, b.covers(a)
+  claim a == b or a.size() < b.size()
+}
+
 pub proof fn join_ignores_order(a: Range, b: Range) {
   require a.width == b.width
   claim a.join(b) == b.join(a)

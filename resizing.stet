@@ -13,6 +13,15 @@ pub fn Range.truncate(self, width: Width, reading: Reading) -> Outcome {
     low_bits_wrap_alike(x, @unrolled_number(x, reading), @width, width)
   }
 
+  claim every word: u64 {
+    if result.range.holds(word) {
+      any x: i128 { @holds_number(x, reading) and word_of(x, width) == word }
+    }
+  } by {
+    spec number = next_number(@unrolled().low, word, width)
+    low_bits_wrap_alike(number, @rolled_number(number, reading), @width, width)
+  }
+
   claim result.may_overflow
     == any x: i128 { @holds_number(x, reading) and not fits(x, width, reading) }
 
@@ -32,9 +41,29 @@ pub fn Range.extend(self, width: Width, reading: Reading) -> Outcome {
     if @holds_number(x, reading) { result.allows(x, reading) }
   }
 
+  claim every rival: Range {
+    if rival.width == width and rival.holds_numbers_of(self, reading) {
+      result.range.is_or_beats(rival)
+    }
+  } by {
+    if width == @width {
+      same_numbers_cover(rival, self, reading)
+      subset_is_no_longer(self, rival)
+    } else if @has_words {
+      bounds_are_shortest(result.range, rival, self, reading)
+    }
+  }
+
   // If the seam cuts the range in two, the way between its bounds is the shorter one on a circle
   // that's at least twice as long. On the same circle, it would be the full range.
   if width == @width { return Outcome { range: self } }
   bounds = @bounds(reading) else return Outcome.empty(width)
   Outcome { range: Range.of_interval(width, bounds) }
+}
+
+// Whether it holds every number of another range, which may be of a different width.
+spec fn Range.holds_numbers_of(self, other: Range, reading: Reading) -> Bool {
+  every x: i128 {
+    if other.holds_number(x, reading) { @holds_number(x, reading) }
+  }
 }

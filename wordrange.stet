@@ -7,7 +7,7 @@
 pub module
 
 part arithmetic, comparisons, division, resizing, seams, sets, shifts
-part proofs/covers
+part proofs/covers, proofs/sources
 
 must not panic
 
@@ -17,8 +17,8 @@ import ./lemmas {
   products_wrap_alike, quotient_grows, shift_clears_low_bits, sums_wrap_alike, whole_turns,
 }
 import ./words {
-  fits, greatest_number, halved, least_number, max_word, number_of, read_word, word_count, word_of,
-  wrap,
+  fits, greatest_number, halved, least_number, max_word, next_number, number_of, read_word,
+  word_count, word_of, wrap,
 }
 
 pub type Width = words.Width
@@ -84,6 +84,10 @@ pub fn Range.of_numbers(width: Width, low: i128, high: i128) -> Range {
   claim result.size() == min(high - low + 1, 1 << width)
   claim every number: i128 {
     if low <= number <= high { result.holds_wrapped(number) }
+  }
+
+  claim every word: u64 {
+    if result.holds(word) { next_number(low, word, width) <= high }
   }
 
   distance = high.checked_sub(low) else return Range.full(width)

@@ -62,6 +62,16 @@ pub spec fn number_of(word: Int, width: Width, reading: Reading) -> Int {
   if reading is :signed and 2 * word >= 1 << width { word - (1 << width) } else { word }
 }
 
+// The first number from a start that wraps to a word.
+pub spec fn next_number(start: Int, word: Int, width: Width) -> Int {
+  claim if 0 <= word < 1 << width {
+    start <= result < start + (1 << width) and word_of(result, width) == word
+  }
+
+  steps = word - word_of(start, width)
+  if steps >= 0 { start + steps } else { start + steps + (1 << width) }
+}
+
 // An operation overflows if its exact result doesn't fit.
 pub spec fn fits(number: Int, width: Width, reading: Reading) -> Bool {
   match reading {

@@ -47,3 +47,30 @@ proof fn rival_keeps_partners(
     prove rival.holds_number(x, reading)
   }
 }
+
+proof fn same_numbers_cover(rival: Range, range: Range, reading: Reading) {
+  require rival.width == range.width, rival.holds_numbers_of(range, reading)
+  claim rival.holds_all(range)
+
+  prove every word: u64 {
+    if range.holds(word) { rival.holds(word) }
+  } by {
+    prove range.holds_number(read_word(word, range.width, reading), reading)
+  }
+}
+
+// On a wider circle, a rival has to span the bounds one way or the other, and the way round the
+// back is longer.
+proof fn bounds_are_shortest(extended: Range, rival: Range, range: Range, reading: Reading) {
+  require rival.width > range.width, rival.holds_numbers_of(range, reading)
+  require range.bounds(reading) is some(bounds)
+    and extended == Range.of_interval(rival.width, bounds)
+  claim extended.is_or_beats(rival)
+
+  if range.bounds(reading) is some(ends) {
+    prove 2 * (1 << range.width) <= 1 << rival.width
+    prove rival.holds_number(ends.low, reading) and rival.holds_number(ends.high, reading)
+    prove extended.holds_number(ends.low, reading) and extended.holds_number(ends.high, reading)
+    prove extended.size() == ends.high - ends.low + 1 <= 1 << range.width
+  }
+}
