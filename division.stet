@@ -17,6 +17,11 @@ pub fn Range.divide(self, divisor: Range, reading: Reading) -> Outcome {
   claim result.may_be_undefined == (not @is_empty() and divisor.holds(0))
   claim result.may_overflow == @has_overflowing_quotient(divisor, reading)
 
+  // It's no longer than the plain interval from the least quotient to the greatest.
+  claim every span: Interval {
+    if @divides_into(span, divisor, reading, :quotient) { result.range.size() <= span.size() }
+  }
+
   @division(divisor, reading, :quotient)
 }
 
@@ -38,6 +43,11 @@ pub fn Range.remainder(self, divisor: Range, reading: Reading) -> Outcome {
   claim result.may_be_undefined == (not @is_empty() and divisor.holds(0))
   claim result.may_overflow == @has_overflowing_quotient(divisor, reading)
 
+  // It's no longer than the numbers between 0 and a dividend that are nearer to 0 than a divisor.
+  claim every span: Interval {
+    if @divides_into(span, divisor, reading, :remainder) { result.range.size() <= span.size() }
+  }
+
   @division(divisor, reading, :remainder)
 }
 
@@ -58,6 +68,32 @@ spec fn Wanted.of(self, x: Int, y: Int) -> Int {
   match self {
     :quotient => x / y
     :remainder => x % y
+  }
+}
+
+// Whether a span has room for one quotient, or for all that a remainder could be, going by the
+// dividend's sign and the two magnitudes.
+spec fn Wanted.has_room(self, span: Interval, x: Int, y: Int) -> Bool {
+  require y != 0
+
+  limit = max(y, -y) - 1
+  match self {
+    :quotient => span.holds(x / y)
+    :remainder => span.holds(0) and span.holds(max(-limit, min(x, limit)))
+  }
+}
+
+spec fn Range.divides_into(
+  self,
+  span: Interval,
+  divisor: Range,
+  reading: Reading,
+  wanted: Wanted,
+) -> Bool {
+  every x: i128, y: i128 {
+    if @holds_number(x, reading) and divisor.holds_number(y, reading) and y != 0 {
+      wanted.has_room(span, x, y)
+    }
   }
 }
 
@@ -83,6 +119,10 @@ fn Range.division(self, divisor: Range, reading: Reading, wanted: Wanted) -> Out
     prove not fits(least / -1, @width, reading)
   }
 
+  claim every span: Interval {
+    if @divides_into(span, divisor, reading, wanted) { result.range.size() <= span.size() }
+  }
+
   (dividends, divisors) = (@parts_by_sign(reading), divisor.parts_by_sign(reading))
   var ranges = [Range.empty(@width); 16]  // One for each of the 4 by 4 pairs of parts.
   for at in 0..16 {
@@ -91,6 +131,14 @@ fn Range.division(self, divisor: Range, reading: Reading, wanted: Wanted) -> Out
 
   prove every i in 0..4, j in 0..4 {
     ranges[4 * i + j] == divide_parts(dividends[i], divisors[j], wanted, @width)
+  }
+
+  prove every span: Interval {
+    if @divides_into(span, divisor, reading, wanted) {
+      Range.of_interval(@width, span).covers_each(ranges)
+    }
+  } by {
+    prove every i in 0..4, j in 0..4 { parts_divide_into(span, dividends[i], divisors[j], wanted) }
   }
 
   Outcome {
@@ -109,11 +157,21 @@ spec fn Magnitudes.holds(self, number: Int) -> Bool {
   @low <= (if @is_negative { -number } else { number }) <= @high
 }
 
+spec fn Magnitudes.signed(self, magnitude: u64) -> i128 {
+  if @is_negative { -i128(magnitude) } else { magnitude }
+}
+
 // The range's numbers, cut at both seams.
 fn Range.parts_by_sign(self, reading: Reading) -> [Magnitudes?; 4] {
   claim every x: i128 {
     if @holds_number(x, reading) {
       any at in 0..4 { result[at] is some(part) and part.holds(x) }
+    }
+  }
+
+  claim every x: i128 {
+    every at in 0..4 {
+      if result[at] is some(part) and part.holds(x) { @holds_number(x, reading) }
     }
   }
 
@@ -137,6 +195,19 @@ fn negative_part(piece: Interval?) -> Magnitudes? {
   Magnitudes { is_negative: true, low: u64(-min(high, -1)), high: u64(-low) }
 }
 
+spec fn parts_divide_into(
+  span: Interval,
+  dividend: Magnitudes?,
+  divisor: Magnitudes?,
+  wanted: Wanted,
+) -> Bool {
+  every x: i128, y: i128 {
+    if dividend is some(a) and divisor is some(b) and a.holds(x) and b.holds(y) and y != 0 {
+      wanted.has_room(span, x, y)
+    }
+  }
+}
+
 fn divide_parts(
   dividend: Magnitudes?,
   divisor: Magnitudes?,
@@ -150,12 +221,34 @@ fn divide_parts(
     }
   }
 
+  claim every span: Interval {
+    if parts_divide_into(span, dividend, divisor, wanted) {
+      Range.of_interval(width, span).covers(result)
+    }
+  }
+
   (some(a), some(b)) = (dividend, divisor) else return Range.empty(width)
   if b.high == 0 { return Range.empty(width) }
   nonzero = Magnitudes { ..b, low: max(b.low, 1) }
   results = match wanted {
     :quotient => a.quotients(nonzero)
     :remainder => a.remainders(nonzero)
+  }
+
+  prove every span: Interval {
+    if parts_divide_into(span, dividend, divisor, wanted) {
+      Range.of_interval(width, span).covers(Range.of_interval(width, results.numbers()))
+    }
+  } by {
+    // The ends of the results come from the ends of the parts.
+    spec (near, far) = (a.signed(a.low), a.signed(a.high))
+    spec (small, large) = (b.signed(nonzero.low), b.signed(b.high))
+    prove wanted.has_room(span, near, large)
+      and wanted.has_room(span, far, small)
+      and wanted.has_room(span, far, large)
+    division_by_magnitudes(near, large)
+    division_by_magnitudes(far, small)
+    span_covers_inner(span, results.numbers(), width)
   }
 
   Range.of_interval(width, results.numbers())
@@ -184,6 +277,8 @@ fn Magnitudes.remainders(self, divisor: Magnitudes) -> Magnitudes {
   claim every x: i128, y: i128 {
     if @holds(x) and divisor.holds(y) { result.holds(x % y) }
   }
+
+  claim result.is_negative == @is_negative and result.high <= min(@high, divisor.high - 1)
 
   quotients = @quotients(divisor)
   if quotients.low < quotients.high {

@@ -7,6 +7,8 @@ pub data Interval { low: i128, high: i128 } where low <= high
 
 pub spec fn Interval.holds(self, number: Int) -> Bool { @low <= number <= @high }
 
+pub spec fn Interval.size(self) -> Int { @high - @low + 1 }
+
 // Whether each number's distance from 0 fits in a u64.
 internal spec fn Interval.is_word_sized(self) -> Bool { -(1 << 64) < @low and @high < 1 << 64 }
 

@@ -58,15 +58,32 @@ pub fn Range.shift_right(self, count: Range, reading: Reading) -> Outcome {
 
   claim result.may_be_undefined == (not @is_empty() and count.reaches(@width))
 
+  // It's no longer than the plain interval from the least result to the greatest.
+  claim every span: Interval {
+    if @right_shifts_are_in(span, count, reading) { result.range.size() <= span.size() }
+  }
+
   if @is_empty() { return Outcome.empty(@width) }
   counts = count.bounds(:unsigned) else return Outcome.empty(@width)
   (least, most) = distances(counts, @width)
   [lower, upper] = @pieces(reading)
-  Outcome {
-    range: shift_piece_right(lower, least, most, @width)
-      .join(shift_piece_right(upper, least, most, @width)),
-    may_be_undefined: counts.high >= @width,
+  from_lower = shift_piece_right(lower, least, most, @width)
+  from_upper = shift_piece_right(upper, least, most, @width)
+
+  prove every span: Interval {
+    if @right_shifts_are_in(span, count, reading) {
+      Range.of_interval(@width, span).covers(from_lower)
+        and Range.of_interval(@width, span).covers(from_upper)
+    }
+  } by {
+    prove count.holds(u64(counts.low)) and count.holds(u64(counts.high))
+    prove may_shift_by(counts.high, most, @width)
+    prove may_shift_by(counts.low, least, @width) or may_shift_by(counts.high, least, @width)
+    prove ends_shift_into(span, lower, least) and ends_shift_into(span, lower, most)
+    prove ends_shift_into(span, upper, least) and ends_shift_into(span, upper, most)
   }
+
+  Outcome { range: from_lower.join(from_upper), may_be_undefined: counts.high >= @width }
 }
 
 // How many places a word's bits really move.
@@ -78,6 +95,19 @@ spec fn may_shift_by(count: Int, distance: Distance, width: Width) -> Bool {
 
 spec fn Range.reaches(self, limit: Int) -> Bool {
   any word: u64 { @holds(word) and word >= limit }
+}
+
+spec fn Range.right_shifts_are_in(self, span: Interval, count: Range, reading: Reading) -> Bool {
+  every x: i128, n: u64, distance: Distance {
+    if @holds_number(x, reading) and count.holds(n) and may_shift_by(n, distance, @width) {
+      span.holds(halved(x, distance))
+    }
+  }
+}
+
+spec fn ends_shift_into(span: Interval, piece: Interval?, distance: Distance) -> Bool {
+  Interval { low, high } = piece else return true
+  span.holds(halved(low, distance)) and span.holds(halved(high, distance))
 }
 
 // The least and the most that some counts may shift by.
@@ -96,6 +126,12 @@ fn shift_piece_right(piece: Interval?, least: Distance, most: Distance, width: W
     }
   }
 
+  claim every span: Interval {
+    if ends_shift_into(span, piece, least) and ends_shift_into(span, piece, most) {
+      Range.of_interval(width, span).covers(result)
+    }
+  }
+
   Interval { low, high } = piece else return Range.empty(width)
 
   // A longer shift moves a number toward 0 or -1, from either side.
@@ -111,6 +147,14 @@ fn shift_piece_right(piece: Interval?, least: Distance, most: Distance, width: W
     halving_shrinks(low, distance, most)
     halving_shrinks(high, least, distance)
     halving_shrinks(high, distance, most)
+  }
+
+  prove every span: Interval {
+    if span.holds(lowest) and span.holds(highest) {
+      Range.of_interval(width, span).covers(Range.of_numbers(width, lowest, highest))
+    }
+  } by {
+    span_covers_inner(span, Interval { low: lowest, high: highest }, width)
   }
 
   Range.of_numbers(width, lowest, highest)

@@ -7,7 +7,7 @@
 pub module
 
 part arithmetic, comparisons, division, resizing, seams, sets, shifts
-part proofs/covers, proofs/sources
+part proofs/covers, proofs/sources, proofs/spans
 
 must not panic
 

@@ -1,6 +1,7 @@
 import wordrange { Outcome, Range, Reading }
 import ./model {
-  Listed, Run, all_ranges, all_runs, each_sample_pair, expect_all_allowed, expect_allowed,
+  Listed, Run, all_ranges, all_runs, each_listed_pair, each_sample_pair, expect_all_allowed,
+  expect_allowed, span_size,
 }
 
 test "small quotients and remainders have every word, and warn exactly when they should" {
@@ -38,6 +39,39 @@ test "no quotient or remainder is left out, and constants give a constant, at an
     expect a.constant().divide(b.constant(), reading) == quotient.outcome(width)
     expect a.constant().remainder(b.constant(), reading).range.only_word() == remainder.word
   })
+}
+
+test "a quotient is no longer than the interval from the least one to the greatest" {
+  reading = each(Reading.all)
+  each_listed_pair((_, a, b) => {
+    divisors = b.numbers(reading).filter(y => y != 0)
+    quotients = a.numbers(reading).flat_map(x => divisors.map(y => x / y))
+    expect a.range.divide(b.range, reading).range.size() <= span_size(quotients)
+  })
+}
+
+test "a remainder is no longer than the interval that it spans, if the quotient is constant" {
+  reading = each(Reading.all)
+  each_listed_pair((_, a, b) => {
+    divisors = b.numbers(reading).filter(y => y != 0)
+    quotients = a.numbers(reading).flat_map(x => divisors.map(y => x / y))
+    remainders = a.numbers(reading).flat_map(x => divisors.map(y => x % y))
+    if span_size(quotients) <= 1 {
+      expect a.range.remainder(b.range, reading).range.size() <= span_size(remainders)
+    }
+  })
+}
+
+test "a remainder is bounded by its largest divisor, and by its dividend" {
+  width = each(16, 32, 64)
+  (unknown, divisor) = (Range.full(width), Range(width, 3, 1000))
+  expect unknown.remainder(divisor, :unsigned).range == Range(width, 0, 999)
+  expect unknown.remainder(divisor, :signed).range == Range.of_numbers(width, -999, 999)
+  expect unknown.remainder(Range.of_numbers(width, -50, 7), :signed).range
+    == Range.of_numbers(width, -49, 49)
+  expect Range(width, 5, 70).remainder(unknown, each(Reading.all)).range == Range(width, 0, 70)
+  expect Range.of_numbers(width, -70, -5).remainder(divisor, :signed).range
+    == Range.of_numbers(width, -70, 0)
 }
 
 test "the reading changes a quotient" {

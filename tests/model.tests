@@ -164,6 +164,28 @@ pub fn wide_outcome(width: Width, runs: [Run]) -> Outcome {
   }
 }
 
+pub fn Listed.numbers(self, reading: Reading) -> List<i128> {
+  @words.map(word => to_number(word, @range.width, reading))
+}
+
+// Checks every pair of small ranges, and then the short pairs of wide words.
+pub fn each_listed_pair(check: fn(Width, Listed, Listed)) {
+  for width in 1..=3 {
+    all = all_ranges(width)
+    for a in all {
+      for b in all { check(width, a, b) }
+    }
+  }
+
+  each_short_pair(check)
+}
+
+// The size of the plain interval from the least of some numbers to the greatest.
+pub fn span_size(numbers: [i128]) -> i128 {
+  (some(least), some(greatest)) = (numbers.min(), numbers.max()) else return 0
+  greatest - least + 1
+}
+
 test "the two ways to find the shortest cover agree" {
   all = all_ranges(3)
   for subset in u64(0)..256 {

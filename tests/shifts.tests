@@ -65,6 +65,22 @@ test "a signed right shift keeps the sign, and an unsigned one doesn't" {
   expect a.shift_right(two, :unsigned).range == Range(8, 60, 63)
 }
 
+test "a right shift by several counts is bounded by the least of them" {
+  (width, counts) = (each(16, 32, 64), Range(8, 4, 9))
+  (unknown, half) = (Range.full(width), i128(1) << (width - 5))
+  expect unknown.shift_right(counts, :unsigned).range == Range.of_numbers(width, 0, 2 * half - 1)
+  expect unknown.shift_right(counts, :signed).range == Range.of_numbers(width, -half, half - 1)
+  expect Range(width, 1024, 4096).shift_right(counts, :unsigned).range == Range(width, 2, 256)
+}
+
+test "a shift by 0 leaves a range as it is, even if it crosses a seam" {
+  (zero, reading) = (Range.constant(8, 0), each(Reading.all))
+  each_sample_pair((_, a, _) => {
+    expect a.range.shift_left(zero, reading) == Outcome { range: a.range }
+    expect a.range.shift_right(zero, reading) == Outcome { range: a.range }
+  })
+}
+
 test "a shift by 64 may leave a 64-bit word alone, or shift it all out" {
   (a, count) = (Range.constant(64, -2), Range.constant(8, 64))
   left = a.shift_left(count, :signed)
