@@ -103,6 +103,11 @@ pub fn Range.multiply(self, other: Range, reading: Reading) -> Outcome {
       and not fits(x * y, @width, reading)
   }
 
+  // It's no longer than the plain interval from the least product to the greatest.
+  claim every span: Interval {
+    if @products_are_in(span, other, reading) { result.range.size() <= span.size() }
+  }
+
   (some(a), some(b)) = (@bounds(reading), other.bounds(reading)) else return Outcome.empty(@width)
   range = @times(other.unrolled())
 
@@ -110,6 +115,17 @@ pub fn Range.multiply(self, other: Range, reading: Reading) -> Outcome {
     if @holds_number(x, reading) and other.holds_number(y, reading) { range.holds_wrapped(x * y) }
   } by {
     products_wrap_alike(x, y, x, other.unrolled_number(y, reading), @width)
+  }
+
+  prove every span: Interval {
+    if @products_are_in(span, other, reading) and span.size() < 1 << @width {
+      range.size() <= span.size()
+    }
+  } by {
+    corners_limit_spread(span, b, a)
+    unrolling_limits_spread(other, b, a, span.size(), reading)
+    spread_is_symmetric(other.unrolled(), a, span.size())
+    unrolling_limits_spread(self, a, other.unrolled(), span.size(), reading)
   }
 
   Outcome { range, may_overflow: products_overflow(a, b, @width, reading) }
@@ -122,6 +138,14 @@ fn Range.times(self, factors: Interval) -> Range {
     if @holds_number(x, reading) and factors.holds(y) { result.holds_wrapped(x * y) }
   } by {
     products_wrap_alike(x, y, @unrolled_number(x, reading), y, @width)
+  }
+
+  claim every limit: u64 {
+    if factors.has_small_end() and spread_is_under(@unrolled(), factors, limit) {
+      result.size() <= limit
+    }
+  } by {
+    close_products_fit(@unrolled(), factors, limit)
   }
 
   // Only long ranges of 64-bit words have products beyond an i128, and they go all the way around.
@@ -149,5 +173,11 @@ spec fn is_sum(word: u64, a: Range, b: Range, reading: Reading) -> Bool {
 spec fn is_difference(word: u64, a: Range, b: Range, reading: Reading) -> Bool {
   any x: i128, y: i128 {
     a.holds_number(x, reading) and b.holds_number(y, reading) and word_of(x - y, a.width) == word
+  }
+}
+
+spec fn Range.products_are_in(self, span: Interval, other: Range, reading: Reading) -> Bool {
+  every x: i128, y: i128 {
+    if @holds_number(x, reading) and other.holds_number(y, reading) { span.holds(x * y) }
   }
 }

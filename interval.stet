@@ -12,6 +12,11 @@ pub spec fn Interval.size(self) -> Int { @high - @low + 1 }
 // Whether each number's distance from 0 fits in a u64.
 internal spec fn Interval.is_word_sized(self) -> Bool { -(1 << 64) < @low and @high < 1 << 64 }
 
+// Whether one of its ends is within half a 64-bit circle of 0.
+internal spec fn Interval.has_small_end(self) -> Bool {
+  max(@low, -@low) <= 1 << 63 or max(@high, -@high) <= 1 << 63
+}
+
 internal fn Interval.plus(self, other: Interval) -> Interval {
   proved require @is_word_sized() and other.is_word_sized()
 

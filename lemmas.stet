@@ -38,6 +38,11 @@ pub proof fn product_is_between(low: Int, x: Int, high: Int, factor: Int) {
   claim min(low * factor, high * factor) <= x * factor <= max(low * factor, high * factor)
 }
 
+pub proof fn multiples_are_a_step_apart(fewer: Int, more: Int, step: Int) {
+  require step > 0, fewer * step < more * step
+  claim fewer * step <= more * step - step
+}
+
 pub proof fn quotient_grows(x: Int, y: Int, more_x: Int, less_y: Int) {
   require 0 <= x <= more_x, 0 < less_y <= y
   claim x / y <= more_x / less_y

@@ -26,6 +26,8 @@ spec fn piece_holds(piece: Interval?, number: Int) -> Bool {
 // nearest to 0, so that its products are the shortest.
 fn Range.unrolled(self) -> Interval {
   claim -(1 << @width) < result.low and result.high < 1 << @width
+  claim -(1 << @width) <= result.low + result.high <= 1 << @width
+  claim @is_empty() or result.size() == @size()
 
   low = i128(@first)
   high = low + @steps_to(@last)

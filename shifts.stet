@@ -22,11 +22,36 @@ pub fn Range.shift_left(self, count: Range, reading: Reading) -> Outcome {
       and not fits(x * (1 << distance), @width, reading)
   }
 
+  // It's no longer than the plain interval from the least exact result to the greatest.
+  claim every span: Interval {
+    if @left_shifts_are_in(span, count, reading) { result.range.size() <= span.size() }
+  }
+
+  // Nor than the stretch from 0 to the last word that ends in as many zeros as the least count.
+  claim if count.bounds(:unsigned) is some(counts) and counts.high < @width {
+    result.range.size() <= (1 << @width) - (1 << counts.low) + 1
+  }
+
   (some(bounds), some(counts)) =
     (@bounds(reading), count.bounds(:unsigned)) else return Outcome.empty(@width)
   (least, most) = distances(counts, @width)
   factors = Interval { low: i128(1) << least, high: i128(1) << most }
   products = @times(factors)
+  may_overflow = products_overflow(bounds, factors, @width, reading)
+
+  prove products.is_full() or products.size() <= (1 << @width) - (1 << least) + 1 by {
+    shifts_leave_a_gap(@unrolled(), least, most, @width)
+  }
+
+  prove every x: i128, distance: Distance {
+    if @holds_number(x, reading) and least <= distance <= most {
+      products.holds_wrapped(x * (1 << distance))
+        and (may_overflow or fits(x * (1 << distance), @width, reading))
+    }
+  } by {
+    // Each shift is a product with one of the factors.
+    prove bounds.holds(x) and factors.holds(i128(1) << distance)
+  }
 
   // Even products that go all the way around end in zero bits.
   multiples = Range(@width, 0, u64(word_count(@width) - factors.low))
@@ -39,9 +64,20 @@ pub fn Range.shift_left(self, count: Range, reading: Reading) -> Outcome {
   prove count.holds(u64(counts.low)) and count.holds(u64(counts.high))
   prove may_shift_by(counts.high, most, @width)
   prove may_shift_by(counts.low, least, @width) or may_shift_by(counts.high, least, @width)
+  prove every span: Interval {
+    if @left_shifts_are_in(span, count, reading) and span.size() < 1 << @width {
+      products.size() <= span.size()
+    }
+  } by {
+    prove span.holds(bounds.low * (1 << least)) and span.holds(bounds.low * (1 << most))
+    prove span.holds(bounds.high * (1 << least)) and span.holds(bounds.high * (1 << most))
+    corners_limit_spread(span, bounds, factors)
+    unrolling_limits_spread(self, bounds, factors, span.size(), reading)
+  }
+
   Outcome {
     range: if products.is_full() { multiples } else { products },
-    may_overflow: products_overflow(bounds, factors, @width, reading),
+    may_overflow,
     may_be_undefined: counts.high >= @width,
   }
 }
@@ -95,6 +131,14 @@ spec fn may_shift_by(count: Int, distance: Distance, width: Width) -> Bool {
 
 spec fn Range.reaches(self, limit: Int) -> Bool {
   any word: u64 { @holds(word) and word >= limit }
+}
+
+spec fn Range.left_shifts_are_in(self, span: Interval, count: Range, reading: Reading) -> Bool {
+  every x: i128, n: u64, distance: Distance {
+    if @holds_number(x, reading) and count.holds(n) and may_shift_by(n, distance, @width) {
+      span.holds(x * (1 << distance))
+    }
+  }
 }
 
 spec fn Range.right_shifts_are_in(self, span: Interval, count: Range, reading: Reading) -> Bool {

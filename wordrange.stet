@@ -14,7 +14,8 @@ must not panic
 import ./interval
 import ./lemmas {
   division_by_magnitudes, halving_keeps_order, halving_shrinks, low_bits_wrap_alike,
-  products_wrap_alike, quotient_grows, shift_clears_low_bits, sums_wrap_alike, whole_turns,
+  multiples_are_a_step_apart, product_is_between, products_wrap_alike, quotient_grows,
+  shift_clears_low_bits, sums_wrap_alike, whole_turns,
 }
 import ./words {
   fits, greatest_number, halved, least_number, max_word, next_number, number_of, read_word,

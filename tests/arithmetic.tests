@@ -81,6 +81,12 @@ test "no product is left out, and constants give a constant, at any width" {
   })
 }
 
+test "a product of small numbers of either sign stays short in a wide word" {
+  width = each(16, 32, 64)
+  (a, b) = (Range.of_numbers(width, -9, -2), Range.of_numbers(width, -3, 10))
+  expect a.multiply(b, :signed) == Outcome { range: Range.of_numbers(width, -90, 27) }
+}
+
 test "a product stays short when one factor crosses each seam" {
   product = Range(8, 120, 130).multiply(Range.of_numbers(8, -1, 0), :signed)
   expect product.range == Range.of_numbers(8, -130, 0)

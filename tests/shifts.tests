@@ -65,6 +65,16 @@ test "a signed right shift keeps the sign, and an unsigned one doesn't" {
   expect a.shift_right(two, :unsigned).range == Range(8, 60, 63)
 }
 
+test "a left shift by several counts runs from the least result to the greatest" {
+  (width, counts) = (each(16, 32, 64), Range(8, 2, 5))
+  expect Range(width, 3, 10).shift_left(counts, :unsigned)
+    == Outcome { range: Range(width, 12, 320) }
+  expect Range.of_numbers(width, -3, 10).shift_left(counts, :signed)
+    == Outcome { range: Range.of_numbers(width, -96, 320) }
+  expect Range.of_numbers(width, -10, -3).shift_left(counts, :signed)
+    == Outcome { range: Range.of_numbers(width, -320, -12) }
+}
+
 test "a right shift by several counts is bounded by the least of them" {
   (width, counts) = (each(16, 32, 64), Range(8, 4, 9))
   (unknown, half) = (Range.full(width), i128(1) << (width - 5))
