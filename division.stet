@@ -100,6 +100,7 @@ spec fn Range.divides_into(
 fn Range.division(self, divisor: Range, reading: Reading, wanted: Wanted) -> Outcome {
   proved require @width == divisor.width
   claim result.range.width == @width
+  claim if @is_empty() or divisor.is_empty() { result.range.is_empty() }
   claim result.may_be_undefined == (@has_words and divisor.holds(0))
   claim every x: i128, y: i128 {
     if @holds_number(x, reading) and divisor.holds_number(y, reading) and y != 0 {
@@ -133,6 +134,7 @@ fn Range.division(self, divisor: Range, reading: Reading, wanted: Wanted) -> Out
     ranges[4 * i + j] == divide_parts(dividends[i], divisors[j], wanted, @width)
   }
 
+  prove if @is_empty() or divisor.is_empty() { Range.empty(@width).covers_each(ranges) }
   prove every span: Interval {
     if @divides_into(span, divisor, reading, wanted) {
       Range.of_interval(@width, span).covers_each(ranges)
@@ -215,6 +217,7 @@ fn divide_parts(
   width: Width,
 ) -> Range {
   claim result.width == width
+  claim if dividend is none or divisor is none { result.is_empty() }
   claim every x: i128, y: i128 {
     if dividend is some(a) and divisor is some(b) and a.holds(x) and b.holds(y) and y != 0 {
       result.holds_wrapped(wanted.of(x, y))

@@ -3,7 +3,7 @@
 // The operations' own claims share a few definitions, such as `allows` and `holds_number`. These
 // laws are stated without them, in terms of the public methods and the language's own integers.
 
-import ./wordrange { Range, Reading }
+import ./wordrange { Outcome, Range, Reading }
 
 // A checker can use `==` to see that a loop's range has settled.
 pub proof fn same_words_are_equal(a: Range, b: Range) {
@@ -52,6 +52,29 @@ pub proof fn dead_branch_is_never_taken(a: Range, b: Range, x: i32, y: i32) {
   claim if a.assume(:less, b, :signed) is none { x >= y }
 
   prove a.holds_number(x, :signed) and b.holds_number(y, :signed)
+}
+
+// A bounds test leaves an index no more values than the array has items, whatever it had before.
+pub proof fn bounds_test_limits_an_index(index: Range, length: u32) {
+  require index.width == 32
+  claim if index.assume(:less, Range(32, length, length), :unsigned) is some((checked, _)) {
+    1 <= checked.size() <= length
+  }
+}
+
+// Code that can't be reached produces nothing, and draws no warning.
+pub proof fn empty_operand_gives_nothing(a: Range, b: Range, reading: Reading) {
+  require a.is_empty() or b.is_empty()
+
+  spec nothing = Outcome { range: Range.empty(a.width) }
+  claim a.shift_left(b, reading) == nothing and a.shift_right(b, reading) == nothing
+  claim if a.width == b.width {
+    a.add(b, reading) == nothing
+      and a.subtract(b, reading) == nothing
+      and a.multiply(b, reading) == nothing
+      and a.divide(b, reading) == nothing
+      and a.remainder(b, reading) == nothing
+  }
 }
 
 // A caller that doesn't know whether a value is signed may pass either reading to these.
