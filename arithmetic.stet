@@ -12,16 +12,15 @@ pub fn Range.add(self, other: Range, reading: Reading) -> Outcome {
     }
   }
 
-  claim every word: u64 {
-    if result.range.holds(word) { is_sum(word, self, other, reading) }
+  // It has no word to spare.
+  claim every rival: Range {
+    if rival.holds_sums(self, other, reading) { rival.holds_all(result.range) }
   } by {
-    sum_has_operands(word, self, other, reading)
+    if @has_words and other.has_words { sums_leave_no_gap(rival, self, other, reading) }
   }
 
-  claim result.may_overflow == any x: i128, y: i128 {
-    @holds_number(x, reading)
-      and other.holds_number(y, reading)
-      and not fits(x + y, @width, reading)
+  claim result.may_overflow != every x: i128, y: i128 {
+    if @holds_number(x, reading) and other.holds_number(y, reading) { fits(x + y, @width, reading) }
   }
 
   (some(a), some(b)) = (@bounds(reading), other.bounds(reading)) else return Outcome.empty(@width)
@@ -45,16 +44,15 @@ pub fn Range.subtract(self, other: Range, reading: Reading) -> Outcome {
     }
   }
 
-  claim every word: u64 {
-    if result.range.holds(word) { is_difference(word, self, other, reading) }
+  // It has no word to spare.
+  claim every rival: Range {
+    if rival.holds_differences(self, other, reading) { rival.holds_all(result.range) }
   } by {
-    difference_has_operands(word, self, other, reading)
+    if @has_words and other.has_words { differences_leave_no_gap(rival, self, other, reading) }
   }
 
-  claim result.may_overflow == any x: i128, y: i128 {
-    @holds_number(x, reading)
-      and other.holds_number(y, reading)
-      and not fits(x - y, @width, reading)
+  claim result.may_overflow != every x: i128, y: i128 {
+    if @holds_number(x, reading) and other.holds_number(y, reading) { fits(x - y, @width, reading) }
   }
 
   (some(a), some(b)) = (@bounds(reading), other.bounds(reading)) else return Outcome.empty(@width)
@@ -75,14 +73,14 @@ pub fn Range.negate(self, reading: Reading) -> Outcome {
     if @holds_number(x, reading) { result.allows(-x, reading) }
   }
 
-  claim every word: u64 {
-    if result.range.holds(word) {
-      any x: i128 { @holds_number(x, reading) and word_of(-x, @width) == word }
-    }
+  // It has no word to spare.
+  claim every rival: Range {
+    if rival.holds_negations(self, reading) { rival.holds_all(result.range) }
   }
 
-  claim result.may_overflow
-    == any x: i128 { @holds_number(x, reading) and not fits(-x, @width, reading) }
+  claim result.may_overflow != every x: i128 {
+    if @holds_number(x, reading) { fits(-x, @width, reading) }
+  }
 
   zero = Range(@width, 0, 0)
   zero.subtract(self, reading)
@@ -97,10 +95,8 @@ pub fn Range.multiply(self, other: Range, reading: Reading) -> Outcome {
     }
   }
 
-  claim result.may_overflow == any x: i128, y: i128 {
-    @holds_number(x, reading)
-      and other.holds_number(y, reading)
-      and not fits(x * y, @width, reading)
+  claim result.may_overflow != every x: i128, y: i128 {
+    if @holds_number(x, reading) and other.holds_number(y, reading) { fits(x * y, @width, reading) }
   }
 
   // It's no longer than the plain interval from the least product to the greatest.
@@ -164,15 +160,21 @@ fn products_overflow(a: Interval, b: Interval, width: Width, reading: Reading) -
   overflows(products, width, reading)
 }
 
-spec fn is_sum(word: u64, a: Range, b: Range, reading: Reading) -> Bool {
-  any x: i128, y: i128 {
-    a.holds_number(x, reading) and b.holds_number(y, reading) and word_of(x + y, a.width) == word
+spec fn Range.holds_sums(self, a: Range, b: Range, reading: Reading) -> Bool {
+  @width == a.width and every x: i128, y: i128 {
+    if a.holds_number(x, reading) and b.holds_number(y, reading) { @holds_wrapped(x + y) }
   }
 }
 
-spec fn is_difference(word: u64, a: Range, b: Range, reading: Reading) -> Bool {
-  any x: i128, y: i128 {
-    a.holds_number(x, reading) and b.holds_number(y, reading) and word_of(x - y, a.width) == word
+spec fn Range.holds_differences(self, a: Range, b: Range, reading: Reading) -> Bool {
+  @width == a.width and every x: i128, y: i128 {
+    if a.holds_number(x, reading) and b.holds_number(y, reading) { @holds_wrapped(x - y) }
+  }
+}
+
+spec fn Range.holds_negations(self, other: Range, reading: Reading) -> Bool {
+  @width == other.width and every x: i128 {
+    if other.holds_number(x, reading) { @holds_wrapped(-x) }
   }
 }
 

@@ -39,10 +39,7 @@ pub fn Range.assume(
 
   claim if result is some((left, right)) { left.narrows(self) and right.narrows(other) }
 
-  // It only gives ranges if the comparison can hold.
-  claim result is none or any x: i128, y: i128 {
-    @holds_number(x, reading) and other.holds_number(y, reading) and comparison.holds(x, y)
-  }
+  claim (result is none) == comparison.never_holds(self, other, reading)
 
   // No shorter range would do for either side.
   claim every rival: Range {
@@ -66,9 +63,7 @@ pub fn Range.assume(
   right = other.narrowed_to(@partners(comparison.mirrored(), reading))
   prove every word: u64 {
     if @holds(word) and other.partners(comparison, reading).holds(word) {
-      any x: i128, y: i128 {
-        @holds_number(x, reading) and other.holds_number(y, reading) and comparison.holds(x, y)
-      }
+      not comparison.never_holds(self, other, reading)
     }
   } by {
     spec number = read_word(word, @width, reading)
@@ -151,7 +146,7 @@ fn Range.narrowed_to(self, allowed: Range) -> Range {
     }
   }
 
-  claim result.is_empty() or any word: u64 { @holds(word) and allowed.holds(word) }
+  claim result.is_empty() == every word: u64 { not (@holds(word) and allowed.holds(word)) }
 
   narrowed = @meet(allowed)
   if narrowed.size() < @size() { narrowed } else { self }
@@ -165,6 +160,12 @@ pub spec fn Comparison.holds(self, x: Int, y: Int) -> Bool {
     :less_or_equal => x <= y
     :greater => x > y
     :greater_or_equal => x >= y
+  }
+}
+
+spec fn Comparison.never_holds(self, left: Range, right: Range, reading: Reading) -> Bool {
+  every x: i128, y: i128 {
+    if left.holds_number(x, reading) and right.holds_number(y, reading) { not @holds(x, y) }
   }
 }
 

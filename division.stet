@@ -15,7 +15,7 @@ pub fn Range.divide(self, divisor: Range, reading: Reading) -> Outcome {
   }
 
   claim result.may_be_undefined == (not @is_empty() and divisor.holds(0))
-  claim result.may_overflow == @has_overflowing_quotient(divisor, reading)
+  claim result.may_overflow != @quotients_fit(divisor, reading)
 
   // It's no longer than the plain interval from the least quotient to the greatest.
   claim every span: Interval {
@@ -41,7 +41,7 @@ pub fn Range.remainder(self, divisor: Range, reading: Reading) -> Outcome {
   }
 
   claim result.may_be_undefined == (not @is_empty() and divisor.holds(0))
-  claim result.may_overflow == @has_overflowing_quotient(divisor, reading)
+  claim result.may_overflow != @quotients_fit(divisor, reading)
 
   // It's no longer than the numbers between 0 and a dividend that are nearer to 0 than a divisor.
   claim every span: Interval {
@@ -51,12 +51,11 @@ pub fn Range.remainder(self, divisor: Range, reading: Reading) -> Outcome {
   @division(divisor, reading, :remainder)
 }
 
-spec fn Range.has_overflowing_quotient(self, divisor: Range, reading: Reading) -> Bool {
-  any x: i128, y: i128 {
-    @holds_number(x, reading)
-      and divisor.holds_number(y, reading)
-      and y != 0
-      and not fits(x / y, @width, reading)
+spec fn Range.quotients_fit(self, divisor: Range, reading: Reading) -> Bool {
+  every x: i128, y: i128 {
+    if @holds_number(x, reading) and divisor.holds_number(y, reading) and y != 0 {
+      fits(x / y, @width, reading)
+    }
   }
 }
 
@@ -114,7 +113,7 @@ fn Range.division(self, divisor: Range, reading: Reading, wanted: Wanted) -> Out
     }
   }
 
-  claim if result.may_overflow { @has_overflowing_quotient(divisor, reading) } by {
+  claim if result.may_overflow { not @quotients_fit(divisor, reading) } by {
     spec least = least_number(@width, reading)
     prove @holds_number(least, reading) and divisor.holds_number(-1, reading)
     prove not fits(least / -1, @width, reading)

@@ -26,6 +26,8 @@ pub proof fn wrapped_sum_is_kept(a: Range, b: Range, x: u64, y: u64) {
   require a.width == 64, b.width == 64, a.has(x), b.has(y)
   claim a.add(b, :unsigned).range.has(x +% y)
 
+  // Unsigned words are their own numbers. Saying so saves the prover a long search.
+  prove a.holds_number(x, :unsigned) and b.holds_number(y, :unsigned)
   prove a.add(b, :unsigned).allows(x + y, :unsigned)
 }
 

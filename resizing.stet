@@ -13,17 +13,18 @@ pub fn Range.truncate(self, width: Width, reading: Reading) -> Outcome {
     low_bits_wrap_alike(x, @unrolled_number(x, reading), @width, width)
   }
 
-  claim every word: u64 {
-    if result.range.holds(word) {
-      any x: i128 { @holds_number(x, reading) and word_of(x, width) == word }
+  // It has no word to spare.
+  claim every rival: Range {
+    if rival.width == width and rival.holds_truncations(self, reading) {
+      rival.holds_all(result.range)
     }
   } by {
-    spec number = next_number(@unrolled().low, word, width)
-    low_bits_wrap_alike(number, @rolled_number(number, reading), @width, width)
+    if @has_words { truncations_leave_no_gap(rival, self, reading) }
   }
 
-  claim result.may_overflow
-    == any x: i128 { @holds_number(x, reading) and not fits(x, width, reading) }
+  claim result.may_overflow != every x: i128 {
+    if @holds_number(x, reading) { fits(x, width, reading) }
+  }
 
   bounds = @bounds(reading) else return Outcome.empty(width)
   Outcome {
@@ -59,6 +60,12 @@ pub fn Range.extend(self, width: Width, reading: Reading) -> Outcome {
   if width == @width { return Outcome { range: self } }
   bounds = @bounds(reading) else return Outcome.empty(width)
   Outcome { range: Range.of_interval(width, bounds) }
+}
+
+spec fn Range.holds_truncations(self, other: Range, reading: Reading) -> Bool {
+  every x: i128 {
+    if other.holds_number(x, reading) { @holds_wrapped(x) }
+  }
 }
 
 // Whether it holds every number of another range, which may be of a different width.

@@ -14,12 +14,11 @@ pub fn Range.shift_left(self, count: Range, reading: Reading) -> Outcome {
     }
   }
 
-  claim result.may_be_undefined == (not @is_empty() and count.reaches(@width))
-  claim result.may_overflow == any x: i128, n: u64, distance: Distance {
-    @holds_number(x, reading)
-      and count.holds(n)
-      and may_shift_by(n, distance, @width)
-      and not fits(x * (1 << distance), @width, reading)
+  claim result.may_be_undefined == (not @is_empty() and not count.is_all_below(@width))
+  claim result.may_overflow != every x: i128, n: u64, distance: Distance {
+    if @holds_number(x, reading) and count.holds(n) and may_shift_by(n, distance, @width) {
+      fits(x * (1 << distance), @width, reading)
+    }
   }
 
   // It's no longer than the plain interval from the least exact result to the greatest.
@@ -92,7 +91,7 @@ pub fn Range.shift_right(self, count: Range, reading: Reading) -> Outcome {
     }
   }
 
-  claim result.may_be_undefined == (not @is_empty() and count.reaches(@width))
+  claim result.may_be_undefined == (not @is_empty() and not count.is_all_below(@width))
 
   // It's no longer than the plain interval from the least result to the greatest.
   claim every span: Interval {
@@ -129,8 +128,10 @@ spec fn may_shift_by(count: Int, distance: Distance, width: Width) -> Bool {
   if count < width { distance == count } else { distance <= width }
 }
 
-spec fn Range.reaches(self, limit: Int) -> Bool {
-  any word: u64 { @holds(word) and word >= limit }
+spec fn Range.is_all_below(self, limit: Int) -> Bool {
+  every word: u64 {
+    if @holds(word) { word < limit }
+  }
 }
 
 spec fn Range.left_shifts_are_in(self, span: Interval, count: Range, reading: Reading) -> Bool {
