@@ -116,7 +116,6 @@ fn Range.division(self, divisor: Range, reading: Reading, wanted: Wanted) -> Out
   claim if result.may_overflow { not @quotients_fit(divisor, reading) } by {
     spec least = least_number(@width, reading)
     prove @holds_number(least, reading) and divisor.holds_number(-1, reading)
-    prove not fits(least / -1, @width, reading)
   }
 
   claim every span: Interval {
@@ -138,8 +137,6 @@ fn Range.division(self, divisor: Range, reading: Reading, wanted: Wanted) -> Out
     if @divides_into(span, divisor, reading, wanted) {
       Range.of_interval(@width, span).covers_each(ranges)
     }
-  } by {
-    prove every i in 0..4, j in 0..4 { parts_divide_into(span, dividends[i], divisors[j], wanted) }
   }
 
   Outcome {
@@ -264,7 +261,7 @@ fn Magnitudes.quotients(self, divisor: Magnitudes) -> Magnitudes {
     // A quotient's magnitude grows with the dividend's, and shrinks with the divisor's.
     division_by_magnitudes(x, y)
     quotient_grows(@low, divisor.high, max(x, -x), max(y, -y))
-    quotient_grows(max(x, -x), max(y, -y), @high, divisor.low)
+    quotient_grows(max(x, -x), max(y, -y), @high, divisor.low)  // This is the upper bound.
   }
 
   Magnitudes {

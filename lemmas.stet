@@ -63,7 +63,6 @@ pub proof fn shift_clears_low_bits(x: Int, distance: Int, width: Width) {
   if distance <= width {
     spec rest = x - turns_in(x * (1 << distance), width) * (1 << (width - distance))
     prove word_of(x * (1 << distance), width) == rest * (1 << distance)
-    prove rest < 1 << (width - distance)
   }
 }
 

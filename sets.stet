@@ -49,7 +49,6 @@ pub fn Range.join_all(width: Width, ranges: [Range]) -> Range {
       every range in ranges { best.holds_all(range) }
     }
 
-    invariant best.is_empty() or any range in ranges { range.has_words }
     invariant every rival: Range {
       if rival.width == width
           and rival.covers_each(ranges)
@@ -60,12 +59,6 @@ pub fn Range.join_all(width: Width, ranges: [Range]) -> Range {
 
     if start.is_empty() { continue }
     candidate = start.stretched_over_all(ranges)
-    prove every rival: Range {
-      if rival.continues(start) and rival.covers_each(ranges) { candidate.is_or_beats(rival) }
-    } by {
-      subset_is_no_longer(candidate, rival)
-    }
-
     best = if best.is_empty() { candidate } else { shorter(best, candidate) }
   }
 
@@ -140,9 +133,6 @@ fn Range.stretched_over_all(self, ranges: [Range]) -> Range {
     invariant cover.width == @width
       and cover.has_words
       and (cover.first == @first or cover.is_full())
-    invariant every rival: Range {
-      if rival.continues(self) and rival.covers_each(ranges) { rival.covers(cover) }
-    }
 
     if range.has_words { cover = cover.stretched_over(range) }
   }

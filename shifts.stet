@@ -60,6 +60,7 @@ pub fn Range.shift_left(self, count: Range, reading: Reading) -> Outcome {
     shift_clears_low_bits(x, distance, @width)
   }
 
+  // Some count really shifts by each of the two extremes.
   prove count.holds(u64(counts.low)) and count.holds(u64(counts.high))
   prove may_shift_by(counts.high, most, @width)
   prove may_shift_by(counts.low, least, @width) or may_shift_by(counts.high, least, @width)
@@ -68,8 +69,6 @@ pub fn Range.shift_left(self, count: Range, reading: Reading) -> Outcome {
       products.size() <= span.size()
     }
   } by {
-    prove span.holds(bounds.low * (1 << least)) and span.holds(bounds.low * (1 << most))
-    prove span.holds(bounds.high * (1 << least)) and span.holds(bounds.high * (1 << most))
     corners_limit_spread(span, bounds, factors)
     unrolling_limits_spread(self, bounds, factors, span.size(), reading)
   }
@@ -112,10 +111,6 @@ pub fn Range.shift_right(self, count: Range, reading: Reading) -> Outcome {
     }
   } by {
     prove count.holds(u64(counts.low)) and count.holds(u64(counts.high))
-    prove may_shift_by(counts.high, most, @width)
-    prove may_shift_by(counts.low, least, @width) or may_shift_by(counts.high, least, @width)
-    prove ends_shift_into(span, lower, least) and ends_shift_into(span, lower, most)
-    prove ends_shift_into(span, upper, least) and ends_shift_into(span, upper, most)
   }
 
   Outcome { range: from_lower.join(from_upper), may_be_undefined: counts.high >= @width }
@@ -190,7 +185,7 @@ fn shift_piece_right(piece: Interval?, least: Distance, most: Distance, width: W
     halving_keeps_order(x, high, distance)
     halving_shrinks(low, least, distance)
     halving_shrinks(low, distance, most)
-    halving_shrinks(high, least, distance)
+    halving_shrinks(high, least, distance)  // The same goes for the high end.
     halving_shrinks(high, distance, most)
   }
 

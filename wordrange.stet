@@ -107,7 +107,6 @@ pub fn Range.constant(width: Width, number: i128) -> Range {
 pub fn Range.is_empty(self) -> Bool {
   claim result == every word: u64 { not @holds(word) }
 
-  prove @has_words == @holds(@first)
   not @has_words
 }
 

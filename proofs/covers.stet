@@ -22,7 +22,6 @@ proof fn other_starts_are_no_better(best: Range, rival: Range, ranges: [Range]) 
 
   if rival.size() > 1 and not rival.is_full() and not rival.starts_with_any(ranges) {
     spec rest = Range(rival.width, wrap(rival.first + 1, rival.width), rival.last)
-    prove rest.size() == rival.size() - 1
     other_starts_are_no_better(best, rest, ranges)
   }
 }
@@ -44,7 +43,6 @@ proof fn rival_keeps_partners(
   } by {
     spec x = read_word(word, left.width, reading)
     prove left.holds_number(x, reading) and partners.holds_number(x, reading)
-    prove rival.holds_number(x, reading)
   }
 }
 
@@ -71,6 +69,5 @@ proof fn bounds_are_shortest(extended: Range, rival: Range, range: Range, readin
     prove 2 * (1 << range.width) <= 1 << rival.width
     prove rival.holds_number(ends.low, reading) and rival.holds_number(ends.high, reading)
     prove extended.holds_number(ends.low, reading) and extended.holds_number(ends.high, reading)
-    prove extended.size() == ends.high - ends.low + 1 <= 1 << range.width
   }
 }

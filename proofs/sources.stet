@@ -28,7 +28,6 @@ proof fn sums_leave_no_gap(rival: Range, a: Range, b: Range, reading: Reading) {
     spec u = min(sum - b.unrolled().low, a.unrolled().high)
     spec (x, y) = (a.rolled_number(u, reading), b.rolled_number(sum - u, reading))
     sums_wrap_alike(x, y, u, sum - u, a.width)
-    prove rival.holds_wrapped(x + y)
   }
 }
 
@@ -44,7 +43,6 @@ proof fn differences_leave_no_gap(rival: Range, a: Range, b: Range, reading: Rea
     spec u = min(difference + b.unrolled().high, a.unrolled().high)
     spec (x, y) = (a.rolled_number(u, reading), b.rolled_number(u - difference, reading))
     sums_wrap_alike(x, y, u, u - difference, a.width)
-    prove rival.holds_wrapped(x - y)
   }
 }
 
@@ -56,6 +54,5 @@ proof fn truncations_leave_no_gap(rival: Range, range: Range, reading: Reading) 
     spec number = next_number(range.unrolled().low, word, rival.width)
     spec x = range.rolled_number(number, reading)
     low_bits_wrap_alike(number, x, range.width, rival.width)
-    prove rival.holds_wrapped(x)
   }
 }

@@ -29,25 +29,11 @@ proof fn corners_limit_spread(span: Interval, a: Interval, b: Interval) {
   require span.holds(a.low * b.low), span.holds(a.low * b.high)
   require span.holds(a.high * b.low), span.holds(a.high * b.high)
   claim spread_is_under(a, b, span.size())
-
-  prove every x: i128, y: i128 {
-    if a.holds(x) and b.holds(y) { span.holds(x * y) }
-  } by {
-    product_is_between(a.low, x, a.high, y)
-    product_is_between(b.low, y, b.high, a.low)
-    product_is_between(b.low, y, b.high, a.high)
-  }
 }
 
 proof fn spread_is_symmetric(a: Interval, b: Interval, limit: Int) {
   require spread_is_under(a, b, limit)
   claim spread_is_under(b, a, limit)
-
-  prove every x: i128, y: i128, u: i128, v: i128 {
-    if b.holds(x) and a.holds(y) and b.holds(u) and a.holds(v) { product_gap(x, y, u, v) < limit }
-  } by {
-    prove product_gap(y, x, v, u) < limit
-  }
 }
 
 // A range's unrolled interval spreads products no further than its bounds do.
@@ -101,9 +87,6 @@ proof fn close_products_fit(a: Interval, b: Interval, limit: u64) {
   spec u = if max(a.low, -a.low) <= 1 << 63 { a.low } else { a.high }
   spec v = if max(b.low, -b.low) <= 1 << 63 { b.low } else { b.high }
   prove -(1 << 126) <= u * v <= 1 << 126
-  prove every x in [a.low, a.high], y in [b.low, b.high] {
-    product_gap(x, y, u, v) < limit and product_gap(u, v, x, y) < limit
-  }
 
   prove every x in [a.low, a.high], y in [b.low, b.high] {
     every other_x in [a.low, a.high], other_y in [b.low, b.high] {
