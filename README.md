@@ -57,16 +57,33 @@ An operation takes about 10 to 100 ns on 64-bit ranges, however long they are (b
 
 ## What's proved
 These hold for every width, every range and both readings.
-- No operation leaves out a word that the real operation could produce.
-- Overflow, a zero divisor and a shift that's too far are called impossible only when they are.
-- `join` gives the shortest range that covers both, by the rule for ties, in either order. `join_all` and `meet` lose no word that they should keep.
-- `assume` loses no pair of words for which the comparison holds, and leaves each side unchanged or shorter.
-- `has`, `covers`, `bounds` and `pieces` are exact.
+
+**Nothing is left out.**
+- No operation leaves out a word that the real operation could produce. `join`, `join_all` and `meet` lose no word that they should keep, and `assume` loses no pair of words for which the comparison holds.
 - Nothing panics, apart from the caller's mistakes above.
 
-## What's only tested
-Apart from `join`, the proofs don't say that results are tight. Tests compare every pair of ranges of up to 3 bits with a plain model, and find that:
-- A flag is set only when some words really overflow or are undefined, and `assume` gives none whenever the comparison can't hold.
-- `add`, `subtract`, `negate`, `truncate`, `extend`, `meet`, `join_all` and `assume` give the shortest range that there could be.
+**These answers are exact.**
+- A flag is set if some words of the operands really overflow or are undefined, and never otherwise.
+- `assume` gives none if the comparison can't hold, and never otherwise.
+- `size` is the number of words that a range holds, and `==` compares the words of two ranges of one width. `has`, `covers`, `is_empty`, `is_full`, `ends`, `only_word`, `bounds` and `pieces` are exact too, as are the ways to make a range.
 
-Products, quotients, remainders and shifts can be longer than the shortest. Samples at every width test that they give a constant for constants, where the operation is defined. `size`, `ends`, `only_word` and printing are only tested too.
+**These give the shortest range that there could be.**
+- `add`, `subtract`, `negate` and `truncate`, whose ranges have only words that can really come out.
+- `join`, `join_all`, `meet` and `extend`, with a tie going to the lower first word. The order of `join`'s two ranges doesn't matter.
+- `assume`, on both sides. A side that can't be made shorter is left unchanged.
+
+**The rest can be longer than the shortest, but only so much.** These limit a range's `size`, and don't say that it lies inside the interval that it's compared with.
+- A product, a quotient or a shift is no longer than the plain interval from its least exact result to its greatest. A count that's too large is taken as every count from 0 to the width.
+- A left shift by counts from n up, all under the width, lacks at least 2^n - 1 words.
+- A remainder is no longer than the interval that spans 0 and the dividends, cut down to the numbers that are nearer to 0 than the farthest divisor.
+- If either operand is empty, so is the result.
+
+The proofs take what the real operations do from the definitions at the end of words.stet, and from `may_shift_by` in shifts.stet. proved.stet restates a few of the rules in terms of the language's own integers.
+
+## What's only tested
+- Each of the caller's mistakes panics. That's checked at run time, unless the compiler proves that a call can't make the mistake.
+- If every pair of operands has the same quotient, a remainder is no longer than the interval from its least result to its greatest. So constants give a constant.
+- Dividing by nothing but 0 gives the empty range.
+- How a range prints.
+
+Tests also check the operations against a plain model that shares no definition with the proofs. They try every pair of ranges of up to 3 bits, short ranges of 8, 16, 32 and 64 bits, and single words of long ranges at every width.
