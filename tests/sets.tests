@@ -58,4 +58,9 @@ test "join_all leaves open the gap that joining in order would close" {
   expect Range.join_all(8, [a, b, c]) == Range(8, 10, 200)
 }
 
+test "join_all finds what a table of a million constants can hold" {
+  entries = List.filled_by(1_000_000, at => Range.constant(32, 3 * at - 300))
+  expect Range.join_all(32, entries) == Range.of_numbers(32, -300, 2_999_697)
+}
+
 expect Range.join_all(8, []).is_empty()
