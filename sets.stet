@@ -41,6 +41,9 @@ pub fn Range.join_all(width: Width, ranges: [Range]) -> Range {
     if rival.width == width and rival.covers_each(ranges) { result.is_or_beats(rival) }
   }
 
+  // This leaves room to sort the ranges, but not to compare every pair of them.
+  claim cost.steps() <= 1000 * (ranges.size + 1)
+
   var best = Range.empty(width)
   for at, start in ranges {
     invariant if best.is_empty() {

@@ -11,6 +11,7 @@ part proofs/covers, proofs/sources, proofs/spans
 
 must not panic
 
+import cost
 import ./interval
 import ./lemmas {
   division_by_magnitudes, halving_keeps_order, halving_shrinks, low_bits_wrap_alike,
