@@ -32,7 +32,7 @@ demo/main.stet works through a small C function, and finds which run-time checks
 | Make a range | `Range(width, first, last)` from words, or `Range.of_numbers(width, low, high)` and `Range.constant(width, number)` from numbers, which wrap and may be negative. Also `Range.full(width)` and `Range.empty(width)`. |
 | Read its words | `width`, `size()`, `has(word)`, `ends()`, `only_word()`, `is_empty()`, `is_full()`, `covers(other)` and `==` |
 | Read its numbers | `bounds(reading)` gives the least and the greatest. `pieces(reading)` gives exactly its numbers, in up to two intervals. |
-| Merge paths | `join(other)` gives the shortest range that covers both, and a tie goes to the one whose first word is lower. `Range.join_all(width, ranges)` does the same for many, in quadratic time. |
+| Merge paths | `join(other)` gives the shortest range that covers both, and a tie goes to the one whose first word is lower. `Range.join_all(width, ranges)` does the same for many, in the time that it takes to sort them. |
 | Combine facts | `meet(other)` gives the shortest range that has the words that are in both. |
 | Follow a branch | `assume(comparison, other, reading)` gives both sides narrowed, or none if the comparison can't hold. It's `:equal`, `:not_equal`, `:less`, `:less_or_equal`, `:greater` or `:greater_or_equal`, and `negated()` gives the one for the else branch. |
 
@@ -77,6 +77,8 @@ These hold for every width, every range and both readings.
 - A left shift by counts from n up, all under the width, lacks at least 2^n - 1 words.
 - A remainder is no longer than the interval that spans 0 and the dividends, cut down to the numbers that are nearer to 0 than the farthest divisor.
 - If either operand is empty, so is the result.
+
+**`join_all` keeps up with a long list.** Its work is at most a fixed number of steps for each range.
 
 The proofs take what the real operations do from the definitions at the end of words.stet, and from `may_shift_by` in shifts.stet. proved.stet restates a few of the rules in terms of the language's own integers.
 

@@ -32,7 +32,7 @@ pub fn Range.join(self, other: Range) -> Range {
 }
 
 // The shortest range that covers them all, with the same rule for ties as join. Joining them two at
-// a time can give a longer one, depending on their order. This compares every pair of ranges.
+// a time can give a longer one, depending on their order.
 pub fn Range.join_all(width: Width, ranges: [Range]) -> Range {
   require every range in ranges { range.width == width }
   claim result.width == width
@@ -44,34 +44,10 @@ pub fn Range.join_all(width: Width, ranges: [Range]) -> Range {
   // This leaves room to sort the ranges, but not to compare every pair of them.
   claim cost.steps() <= 1000 * (ranges.size + 1)
 
-  var best = Range.empty(width)
-  for at, start in ranges {
-    invariant if best.is_empty() {
-      every range in ranges[..at] { range.is_empty() }
-    } else {
-      every range in ranges { best.holds_all(range) }
-    }
-
-    invariant every rival: Range {
-      if rival.width == width
-          and rival.covers_each(ranges)
-          and rival.starts_with_any(ranges[..at]) {
-        best.has_words and best.is_or_beats(rival)
-      }
-    }
-
-    if start.is_empty() { continue }
-    candidate = start.stretched_over_all(ranges)
-    best = if best.is_empty() { candidate } else { shorter(best, candidate) }
-  }
-
-  prove every rival: Range {
-    if rival.width == width and rival.covers_each(ranges) { best.is_or_beats(rival) }
-  } by {
-    other_starts_are_no_better(best, rival, ranges)
-  }
-
-  best
+  var in_order = ranges.filter(range => range.has_words)
+  if in_order.is_empty() { return Range.empty(width) }
+  in_order.sort_with((a, b) => a.first < b.first)
+  join_in_order(width, in_order)
 }
 
 // The shortest range that has all the words that are in both, with the same rule for ties as join.
@@ -98,6 +74,70 @@ pub fn Range.meet(self, other: Range) -> Range {
     (false, true) => other.stopped_at(@last)
     (false, false) => Range.empty(@width)
   }
+}
+
+// The shortest cover starts with the lowest of the ranges, or with one that no earlier range
+// reaches.
+fn join_in_order(width: Width, ranges: [Range]) -> Range {
+  proved require ranges.size > 0 and ranges.sorted((a, b) => a.first < b.first)
+  proved require every range in ranges { range.width == width and range.has_words }
+  claim result.width == width and result.covers_each(ranges)
+  claim every rival: Range {
+    if rival.covers_each(ranges) { result.is_or_beats(rival) }
+  }
+
+  // The highest word that's been passed. A range that wraps comes around before all the others.
+  var reach = max(ranges[0].first, highest_wrapped_end(ranges))
+  var best = ranges[0].stretched_over_all(ranges)
+  for at, range in ranges {
+    invariant best.width == width and best.has_words and best.covers_each(ranges)
+    invariant max(ranges[0].first, highest_wrapped_end(ranges)) <= reach < 1 << width
+    invariant every passed in ranges[..at] { passed.highest_word() <= reach }
+
+    // A cover that starts further up has to come around at least as far as reach.
+    invariant every rival: Range {
+      if rival.covers_each(ranges) and rival.first > ranges[max(at - 1, 0)].first {
+        reach <= rival.last < rival.first
+      }
+    }
+
+    invariant every rival: Range {
+      if rival.covers_each(ranges) and rival.starts_with_any(ranges[..max(at, 1)]) {
+        best.is_or_beats(rival)
+      }
+    }
+
+    if range.first > reach { best = shorter(best, Range(width, range.first, reach)) }
+    reach = max(reach, range.highest_word())
+  }
+
+  prove every rival: Range {
+    if rival.covers_each(ranges) { best.is_or_beats(rival) }
+  } by {
+    other_starts_are_no_better(best, rival, ranges)
+  }
+
+  best
+}
+
+// The highest last word of the ranges that wrap, or 0 if none does.
+fn highest_wrapped_end(ranges: [Range]) -> u64 {
+  claim every range in ranges { not range.wraps() or range.last <= result }
+  claim result == 0 or any range in ranges { range.wraps() and range.last == result }
+
+  var highest: u64 = 0
+  for range in ranges {
+    if range.wraps() { highest = max(highest, range.last) }
+  }
+
+  highest
+}
+
+// Whether it passes from the largest word to 0.
+fn Range.wraps(self) -> Bool { @last < @first }
+
+fn Range.highest_word(self) -> u64 {
+  if @wraps() { max_word(@width) } else { @last }
 }
 
 // How far a word is from the first one, going up around the circle.

@@ -1,5 +1,5 @@
 import wordrange { Range }
-import ./model { all_ranges, each_short_pair, shortest_cover, wide_cover }
+import ./model { all_ranges, each_short_pair, shortest_cover, to_word, wide_cover }
 
 test "covers, join and meet agree with a search of all small ranges" {
   all = all_ranges(each(1..=3))
@@ -50,6 +50,18 @@ test "join_all agrees with a search of all small ranges" {
       expect joined == shortest_cover(all, a.words + b.words + c.words)
     }
   }
+}
+
+type Length = Int where 1 <= it <= 40
+
+test "join_all gives the shortest range for many, in any order" (stretches: List<(u8, Length)>) {
+  var ranges = List<Range>(), words = List<u64>()
+  for (first, length) in stretches {
+    ranges.push(Range.of_numbers(8, first, first + length - 1))
+    for step in 0..length { words.push_unique(to_word(first + step, 8)) }
+  }
+
+  expect Range.join_all(8, ranges) == wide_cover(8, words)
 }
 
 test "join_all leaves open the gap that joining in order would close" {
