@@ -8,6 +8,15 @@ pub fn Range.pieces(self, reading: Reading) -> [Interval?; 2] {
     @holds_number(x, reading) == (piece_holds(result[0], x) or piece_holds(result[1], x))
   }
 
+  // No number comes twice, and the lower piece comes first.
+  claim if result[1] is some(upper) { result[0] is some(lower) and lower.high < upper.low }
+
+  // Only a range that has both sides of the seam is cut.
+  claim if result[1] is not none {
+    @holds_number(least_number(@width, reading), reading)
+      and @holds_number(greatest_number(@width, reading), reading)
+  }
+
   if @is_empty() { return [none, none] }
   low = read_word(@first, @width, reading)
   high = read_word(@last, @width, reading)

@@ -1,5 +1,5 @@
 import wordrange { Interval, Range, Reading }
-import ./model { all_ranges, to_number, to_word }
+import ./model { all_ranges, each_listed_pair, to_number, to_word }
 
 test "a small range has exactly its words" {
   width = each(1..=4)
@@ -21,6 +21,19 @@ test "a small range's bounds are its least and greatest numbers" {
     expect listed.range.bounds(reading)?.low == numbers.min()
     expect listed.range.bounds(reading)?.high == numbers.max()
   }
+}
+
+test "a range's pieces list each of its numbers once, in order" {
+  reading = each(Reading.all)
+  each_listed_pair((_, a, _) => {
+    var numbers = List<i128>()
+    for piece in a.range.pieces(reading) {
+      Interval { low, high } = piece else break
+      for number in low..=high { numbers.push(number) }
+    }
+
+    expect numbers == a.numbers(reading).sorted()
+  })
 }
 
 test "a range of numbers has exactly the words that they wrap to" {
