@@ -71,6 +71,7 @@ These hold for every width, every range and both readings.
 **These give the shortest range that there could be.**
 - `add`, `subtract`, `negate` and `truncate`, whose ranges have only words that can really come out.
 - `join`, `join_all`, `meet` and `extend`, with a tie going to the lower first word. The order of `join`'s two ranges doesn't matter.
+- `divide` by a constant, and `shift_right` by a constant that's under the width, with the same rule for ties. So dividing by nothing but 0 gives the empty range.
 - `assume`, on both sides. A side that can't be made shorter is left unchanged.
 
 **The rest can be longer than the shortest, but only so much.** These limit a range's `size`, and don't say that it lies inside the interval that it's compared with.
@@ -86,7 +87,7 @@ The proofs take what the real operations do from the definitions at the end of w
 ## What's only tested
 - Each of the caller's mistakes panics. That's checked at run time, unless the compiler proves that a call can't make the mistake.
 - If every pair of operands has the same quotient, a remainder is no longer than the interval from its least result to its greatest. So constants give a constant.
-- Dividing by nothing but 0 gives the empty range.
+- A remainder by nothing but 0 is the empty range.
 - How a range prints.
 
 Tests also check the operations against a plain model that shares no definition with the proofs. They try every pair of ranges of up to 3 bits, short ranges of 8, 16, 32 and 64 bits, and single words of long ranges at every width.

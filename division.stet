@@ -22,6 +22,13 @@ pub fn Range.divide(self, divisor: Range, reading: Reading) -> Outcome {
     if @divides_into(span, divisor, reading, :quotient) { result.range.size() <= span.size() }
   }
 
+  // Dividing by a constant gives the shortest range, even if the dividend crosses a seam.
+  claim every rival: Range {
+    if divisor.size() == 1 and rival.holds_quotients(self, divisor, reading) {
+      result.range.is_or_beats(rival)
+    }
+  }
+
   @division(divisor, reading, :quotient)
 }
 
@@ -55,6 +62,14 @@ spec fn Range.quotients_fit(self, divisor: Range, reading: Reading) -> Bool {
   every x: i128, y: i128 {
     if @holds_number(x, reading) and divisor.holds_number(y, reading) and y != 0 {
       fits(x / y, @width, reading)
+    }
+  }
+}
+
+spec fn Range.holds_quotients(self, a: Range, b: Range, reading: Reading) -> Bool {
+  @width == a.width and every x: i128, y: i128 {
+    if a.holds_number(x, reading) and b.holds_number(y, reading) and y != 0 {
+      @holds_wrapped(x / y)
     }
   }
 }
@@ -122,6 +137,14 @@ fn Range.division(self, divisor: Range, reading: Reading, wanted: Wanted) -> Out
     if @divides_into(span, divisor, reading, wanted) { result.range.size() <= span.size() }
   }
 
+  claim every rival: Range {
+    if wanted is :quotient
+        and divisor.size() == 1
+        and rival.holds_quotients(self, divisor, reading) {
+      result.range.is_or_beats(rival)
+    }
+  }
+
   (dividends, divisors) = (@parts_by_sign(reading), divisor.parts_by_sign(reading))
   var ranges = [Range.empty(@width); 16]  // One for each of the 4 by 4 pairs of parts.
   for at in 0..16 {
@@ -136,6 +159,18 @@ fn Range.division(self, divisor: Range, reading: Reading, wanted: Wanted) -> Out
   prove every span: Interval {
     if @divides_into(span, divisor, reading, wanted) {
       Range.of_interval(@width, span).covers_each(ranges)
+    }
+  }
+
+  prove every rival: Range {
+    if wanted is :quotient
+        and divisor.size() == 1
+        and rival.holds_quotients(self, divisor, reading) {
+      rival.covers_each(ranges)
+    }
+  } by {
+    prove every at in 0..16 { rival.covers(ranges[at]) } by {
+      quotients_leave_no_gap(rival, dividends[at / 4], divisors[at % 4])
     }
   }
 

@@ -97,6 +97,13 @@ pub fn Range.shift_right(self, count: Range, reading: Reading) -> Outcome {
     if @right_shifts_are_in(span, count, reading) { result.range.size() <= span.size() }
   }
 
+  // Shifting by a constant gives the shortest range, even if this one crosses a seam.
+  claim every rival: Range {
+    if count.only_word() is some(n) and n < @width and rival.holds_halves(self, n, reading) {
+      result.range.is_or_beats(rival)
+    }
+  }
+
   if @is_empty() { return Outcome.empty(@width) }
   counts = count.bounds(:unsigned) else return Outcome.empty(@width)
   (least, most) = distances(counts, @width)
@@ -111,6 +118,15 @@ pub fn Range.shift_right(self, count: Range, reading: Reading) -> Outcome {
     }
   } by {
     prove count.holds(u64(counts.low)) and count.holds(u64(counts.high))
+  }
+
+  prove every rival: Range {
+    if least == most and rival.holds_halves(self, least, reading) {
+      rival.covers(from_lower) and rival.covers(from_upper)
+    }
+  } by {
+    halves_leave_no_gap(rival, lower, least)
+    halves_leave_no_gap(rival, upper, least)
   }
 
   Outcome { range: from_lower.join(from_upper), may_be_undefined: counts.high >= @width }
@@ -142,6 +158,12 @@ spec fn Range.right_shifts_are_in(self, span: Interval, count: Range, reading: R
     if @holds_number(x, reading) and count.holds(n) and may_shift_by(n, distance, @width) {
       span.holds(halved(x, distance))
     }
+  }
+}
+
+spec fn Range.holds_halves(self, other: Range, distance: Distance, reading: Reading) -> Bool {
+  @width == other.width and every x: i128 {
+    if other.holds_number(x, reading) { @holds_wrapped(halved(x, distance)) }
   }
 }
 

@@ -56,3 +56,50 @@ proof fn truncations_leave_no_gap(rival: Range, range: Range, reading: Reading) 
     low_bits_wrap_alike(number, x, range.width, rival.width)
   }
 }
+
+proof fn quotients_leave_no_gap(rival: Range, dividend: Magnitudes?, divisor: Magnitudes?) {
+  require if divisor is some(b) { b.low == b.high }
+  require every x: i128, y: i128 {
+    if dividend is some(a) and divisor is some(b) and a.holds(x) and b.holds(y) and y != 0 {
+      rival.holds_wrapped(x / y)
+    }
+  }
+
+  claim rival.covers(divide_parts(dividend, divisor, :quotient, rival.width))
+
+  if dividend is some(a) and divisor is some(b) and b.low > 0 {
+    spec quotients = a.quotients(b).numbers()
+    prove every word: u64 {
+      if Range.of_interval(rival.width, quotients).holds(word) { rival.holds(word) }
+    } by {
+      // Take the dividend that's nearest to 0, of those that have this quotient.
+      spec quotient = next_number(quotients.low, word, rival.width)
+      spec magnitude = max(a.low, max(quotient, -quotient) * b.low)
+      prove magnitude <= a.high and magnitude / b.low == max(quotient, -quotient)
+      spec (x, y) = (a.signed(u64(magnitude)), b.signed(b.low))
+      division_by_magnitudes(x, y)
+      prove a.holds(x) and b.holds(y) and x / y == quotient
+    }
+  }
+}
+
+proof fn halves_leave_no_gap(rival: Range, piece: Interval?, distance: Distance) {
+  require every x: i128 {
+    if piece_holds(piece, x) { rival.holds_wrapped(halved(x, distance)) }
+  }
+
+  spec halves = shift_piece_right(piece, distance, distance, rival.width)
+  claim rival.covers(halves)
+
+  if piece is some(numbers) {
+    prove every word: u64 {
+      if halves.holds(word) { rival.holds(word) }
+    } by {
+      // Take the least number that's shifted to this word.
+      spec half = next_number(halved(numbers.low, distance), word, rival.width)
+      spec x = max(numbers.low, half * (1 << distance))
+      prove half <= halved(numbers.high, distance)
+      prove piece_holds(piece, x) and halved(x, distance) == half
+    }
+  }
+}

@@ -1,7 +1,7 @@
 import wordrange { Outcome, Range, Reading }
 import ./model {
   Listed, Run, all_ranges, all_runs, each_listed_pair, each_sample_pair, expect_all_allowed,
-  expect_allowed, span_size,
+  expect_allowed, span_size, wide_outcome,
 }
 
 test "small quotients and remainders have every word, and warn exactly when they should" {
@@ -47,6 +47,17 @@ test "a quotient is no longer than the interval from the least one to the greate
     divisors = b.numbers(reading).filter(y => y != 0)
     quotients = a.numbers(reading).flat_map(x => divisors.map(y => x / y))
     expect a.range.divide(b.range, reading).range.size() <= span_size(quotients)
+  })
+}
+
+test "dividing by a constant gives the shortest range, even across a seam" {
+  reading = each(Reading.all)
+  each_listed_pair((width, a, b) => {
+    for word in b.words.filter(word => word != 0) {
+      divisor = Listed { range: Range.constant(width, word), words: [word] }
+      runs = all_runs(a, divisor, reading, (x, y) => x / y)
+      expect a.range.divide(divisor.range, reading) == wide_outcome(width, runs)
+    }
   })
 }
 

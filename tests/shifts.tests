@@ -1,6 +1,7 @@
 import wordrange { Outcome, Range, Reading }
 import ./model {
-  Listed, Run, all_ranges, each_sample_pair, expect_all_allowed, expect_allowed, to_number,
+  Listed, Run, all_ranges, each_listed_pair, each_sample_pair, expect_all_allowed, expect_allowed,
+  to_number, wide_outcome,
 }
 
 // A count of the width or more is tried as every distance that a machine might make of it.
@@ -81,6 +82,16 @@ test "a right shift by several counts is bounded by the least of them" {
   expect unknown.shift_right(counts, :unsigned).range == Range.of_numbers(width, 0, 2 * half - 1)
   expect unknown.shift_right(counts, :signed).range == Range.of_numbers(width, -half, half - 1)
   expect Range(width, 1024, 4096).shift_right(counts, :unsigned).range == Range(width, 2, 256)
+}
+
+test "a right shift by a constant gives the shortest range, even across a seam" {
+  reading = each(Reading.all)
+  each_listed_pair((width, a, _) => {
+    for distance in 0..width {
+      runs = a.numbers(reading).map(x => Run.of(x.floor_div(i128(1) << distance), width, reading))
+      expect a.range.shift_right(Range.constant(8, distance), reading) == wide_outcome(width, runs)
+    }
+  })
 }
 
 test "a shift by 0 leaves a range as it is, even if it crosses a seam" {
