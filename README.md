@@ -71,14 +71,15 @@ These hold for every width, every range and both readings.
 **These give the shortest range that there could be.**
 - `add`, `subtract`, `negate` and `truncate`, whose ranges have only words that can really come out.
 - `join`, `join_all`, `meet` and `extend`, with a tie going to the lower first word. The order of `join`'s two ranges doesn't matter.
-- `divide` by a constant, and `shift_right` by a constant that's under the width, with the same rule for ties. So dividing by nothing but 0 gives the empty range.
+- `divide` by a constant, and `shift_right` by a constant that's under the width, with the same rule for ties.
 - `assume`, on both sides. A side that can't be made shorter is left unchanged.
 
 **The rest can be longer than the shortest, but only so much.** These limit a range's `size`, and don't say that it lies inside the interval that it's compared with.
 - A product, a quotient or a shift is no longer than the plain interval from its least exact result to its greatest. A count that's too large is taken as every count from 0 to the width.
 - A left shift by counts from n up, all under the width, lacks at least 2^n - 1 words.
 - A remainder is no longer than the interval that spans 0 and the dividends, cut down to the numbers that are nearer to 0 than the farthest divisor.
-- If either operand is empty, so is the result.
+- If every pair of operands has the same quotient, a remainder is no longer than the interval from its least result to its greatest. So constants give a constant.
+- The result is empty if either operand is, or if a divisor can only be 0.
 
 **`join_all` keeps up with a long list.** Its work is at most a fixed number of steps for each range.
 
@@ -86,8 +87,6 @@ The proofs take what the real operations do from the definitions at the end of w
 
 ## What's only tested
 - Each of the caller's mistakes panics. That's checked at run time, unless the compiler proves that a call can't make the mistake.
-- If every pair of operands has the same quotient, a remainder is no longer than the interval from its least result to its greatest. So constants give a constant.
-- A remainder by nothing but 0 is the empty range.
 - How a range prints.
 
 Tests also check the operations against a plain model that shares no definition with the proofs. They try every pair of ranges of up to 3 bits, short ranges of 8, 16, 32 and 64 bits, and single words of long ranges at every width.

@@ -27,6 +27,8 @@ pub fn Range.divide(self, divisor: Range, reading: Reading) -> Outcome {
     if divisor.size() == 1 and rival.holds_quotients(self, divisor, reading) {
       result.range.is_or_beats(rival)
     }
+  } by {
+    rival_covers_quotients(rival, self, divisor, reading)
   }
 
   @division(divisor, reading, :quotient)
@@ -55,6 +57,15 @@ pub fn Range.remainder(self, divisor: Range, reading: Reading) -> Outcome {
     if @divides_into(span, divisor, reading, :remainder) { result.range.size() <= span.size() }
   }
 
+  // With just one quotient, it's no longer than the plain interval that the remainders span.
+  claim every span: Interval, quotient: i128 {
+    if @divides_as(quotient, span, divisor, reading) { result.range.size() <= span.size() }
+  } by {
+    span_covers_remainders(span, quotient, self, divisor, reading)
+  }
+
+  claim if divisor.only_word() == 0 { result.range.is_empty() }
+
   @division(divisor, reading, :remainder)
 }
 
@@ -70,6 +81,21 @@ spec fn Range.holds_quotients(self, a: Range, b: Range, reading: Reading) -> Boo
   @width == a.width and every x: i128, y: i128 {
     if a.holds_number(x, reading) and b.holds_number(y, reading) and y != 0 {
       @holds_wrapped(x / y)
+    }
+  }
+}
+
+// Whether every division has one quotient, and leaves a remainder that's in a span.
+spec fn Range.divides_as(
+  self,
+  quotient: Int,
+  span: Interval,
+  divisor: Range,
+  reading: Reading,
+) -> Bool {
+  every x: i128, y: i128 {
+    if @holds_number(x, reading) and divisor.holds_number(y, reading) and y != 0 {
+      x / y == quotient and span.holds(x % y)
     }
   }
 }
@@ -114,7 +140,7 @@ spec fn Range.divides_into(
 fn Range.division(self, divisor: Range, reading: Reading, wanted: Wanted) -> Outcome {
   proved require @width == divisor.width
   claim result.range.width == @width
-  claim if @is_empty() or divisor.is_empty() { result.range.is_empty() }
+  claim if @is_empty() or divisor.is_empty() or divisor.only_word() == 0 { result.range.is_empty() }
   claim result.may_be_undefined == (@has_words and divisor.holds(0))
   claim every x: i128, y: i128 {
     if @holds_number(x, reading) and divisor.holds_number(y, reading) and y != 0 {
@@ -138,9 +164,7 @@ fn Range.division(self, divisor: Range, reading: Reading, wanted: Wanted) -> Out
   }
 
   claim every rival: Range {
-    if wanted is :quotient
-        and divisor.size() == 1
-        and rival.holds_quotients(self, divisor, reading) {
+    if rival.covers_divided_parts(self, divisor, reading, wanted) {
       result.range.is_or_beats(rival)
     }
   }
@@ -155,22 +179,13 @@ fn Range.division(self, divisor: Range, reading: Reading, wanted: Wanted) -> Out
     ranges[4 * i + j] == divide_parts(dividends[i], divisors[j], wanted, @width)
   }
 
-  prove if @is_empty() or divisor.is_empty() { Range.empty(@width).covers_each(ranges) }
+  prove if @is_empty() or divisor.is_empty() or divisor.only_word() == 0 {
+    Range.empty(@width).covers_each(ranges)
+  }
+
   prove every span: Interval {
     if @divides_into(span, divisor, reading, wanted) {
       Range.of_interval(@width, span).covers_each(ranges)
-    }
-  }
-
-  prove every rival: Range {
-    if wanted is :quotient
-        and divisor.size() == 1
-        and rival.holds_quotients(self, divisor, reading) {
-      rival.covers_each(ranges)
-    }
-  } by {
-    prove every at in 0..16 { rival.covers(ranges[at]) } by {
-      quotients_leave_no_gap(rival, dividends[at / 4], divisors[at % 4])
     }
   }
 
@@ -181,6 +196,19 @@ fn Range.division(self, divisor: Range, reading: Reading, wanted: Wanted) -> Out
       and divisor.has(max_word(@width)),
     may_be_undefined: @has_words and divisor.has(0),
   }
+}
+
+spec fn Range.covers_divided_parts(
+  self,
+  a: Range,
+  b: Range,
+  reading: Reading,
+  wanted: Wanted,
+) -> Bool {
+  @width == a.width
+    and every dividend in a.parts_by_sign(reading), divisor in b.parts_by_sign(reading) {
+      @covers(divide_parts(dividend, divisor, wanted, @width))
+    }
 }
 
 // Numbers of one sign, whose distances from 0 run from low to high.

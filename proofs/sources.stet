@@ -57,6 +57,17 @@ proof fn truncations_leave_no_gap(rival: Range, range: Range, reading: Reading) 
   }
 }
 
+proof fn rival_covers_quotients(rival: Range, a: Range, b: Range, reading: Reading) {
+  require a.width == b.width, b.size() == 1, rival.holds_quotients(a, b, reading)
+  claim rival.covers_divided_parts(a, b, reading, :quotient)
+
+  prove every dividend in a.parts_by_sign(reading), divisor in b.parts_by_sign(reading) {
+    rival.covers(divide_parts(dividend, divisor, :quotient, a.width))
+  } by {
+    quotients_leave_no_gap(rival, dividend, divisor)
+  }
+}
+
 proof fn quotients_leave_no_gap(rival: Range, dividend: Magnitudes?, divisor: Magnitudes?) {
   require if divisor is some(b) { b.low == b.high }
   require every x: i128, y: i128 {

@@ -16,6 +16,54 @@ proof fn span_covers_inner(span: Interval, inner: Interval, width: Width) {
   }
 }
 
+proof fn span_covers_remainders(
+  span: Interval,
+  quotient: Int,
+  a: Range,
+  b: Range,
+  reading: Reading,
+) {
+  require a.width == b.width, a.divides_as(quotient, span, b, reading)
+
+  spec cover = Range.of_interval(a.width, span)
+  claim cover.covers_divided_parts(a, b, reading, :remainder)
+
+  prove every dividend in a.parts_by_sign(reading), divisor in b.parts_by_sign(reading) {
+    cover.covers(divide_parts(dividend, divisor, :remainder, a.width))
+  } by {
+    remainders_end_in_span(span, quotient, dividend, divisor, a.width)
+  }
+}
+
+// If two parts have just one quotient, the ends of their remainders really come out.
+proof fn remainders_end_in_span(
+  span: Interval,
+  quotient: Int,
+  dividend: Magnitudes?,
+  divisor: Magnitudes?,
+  width: Width,
+) {
+  require every x: i128, y: i128 {
+    if dividend is some(a) and divisor is some(b) and a.holds(x) and b.holds(y) and y != 0 {
+      x / y == quotient and span.holds(x % y)
+    }
+  }
+
+  claim Range.of_interval(width, span).covers(divide_parts(dividend, divisor, :remainder, width))
+
+  if dividend is some(a) and divisor is some(b) and b.high > 0 {
+    spec nonzero = Magnitudes { ..b, low: max(b.low, 1) }
+    spec (near, far) = (a.signed(a.low), a.signed(a.high))
+    spec (small, large) = (b.signed(nonzero.low), b.signed(b.high))
+    prove a.holds(near) and a.holds(far) and b.holds(small) and b.holds(large)
+    prove near / large == quotient and span.holds(near % large)
+    prove far / small == quotient and span.holds(far % small)
+    division_by_magnitudes(near, large)
+    division_by_magnitudes(far, small)
+    span_covers_inner(span, a.remainders(nonzero).numbers(), width)
+  }
+}
+
 // Whether any two products of two intervals differ by less than a limit.
 spec fn spread_is_under(a: Interval, b: Interval, limit: Int) -> Bool {
   every x: i128, y: i128, u: i128, v: i128 {

@@ -97,8 +97,10 @@ test "the least number divided by -1 wraps to itself" {
 }
 
 test "dividing by nothing but 0 produces no word" {
-  outcome = Range.full(32).divide(Range.constant(32, 0), each(Reading.all))
-  expect outcome == Outcome { range: Range.empty(32), may_be_undefined: true }
+  (unknown, zero, reading) = (Range.full(32), Range.constant(32, 0), each(Reading.all))
+  nothing = Outcome { range: Range.empty(32), may_be_undefined: true }
+  expect unknown.divide(zero, reading) == nothing
+  expect unknown.remainder(zero, reading) == nothing
 }
 
 test "a remainder is nearer to 0 than its divisor" {
