@@ -99,9 +99,10 @@ pub fn Range.multiply(self, other: Range, reading: Reading) -> Outcome {
     if @holds_number(x, reading) and other.holds_number(y, reading) { fits(x * y, @width, reading) }
   }
 
-  // It's no longer than the plain interval from the least product to the greatest.
-  claim every span: Interval {
-    if @products_are_in(span, other, reading) { result.range.size() <= span.size() }
+  // It's no longer than the plain interval from the least product to the greatest. That's said
+  // by its length, since its ends may not fit in an Interval.
+  claim every limit: u64 {
+    if @products_are_within(limit, other, reading) { result.range.size() <= limit }
   }
 
   (some(a), some(b)) = (@bounds(reading), other.bounds(reading)) else return Outcome.empty(@width)
@@ -113,15 +114,14 @@ pub fn Range.multiply(self, other: Range, reading: Reading) -> Outcome {
     products_wrap_alike(x, y, x, other.unrolled_number(y, reading), @width)
   }
 
-  prove every span: Interval {
-    if @products_are_in(span, other, reading) and span.size() < 1 << @width {
-      range.size() <= span.size()
-    }
+  prove every limit: u64 {
+    if @products_are_within(limit, other, reading) and limit < 1 << @width { range.size() <= limit }
   } by {
-    corners_limit_spread(span, b, a)
-    unrolling_limits_spread(other, b, a, span.size(), reading)
-    spread_is_symmetric(other.unrolled(), a, span.size())
-    unrolling_limits_spread(self, a, other.unrolled(), span.size(), reading)
+    close_corners_limit_spread(a, b, limit)
+    spread_is_symmetric(a, b, limit)
+    unrolling_limits_spread(other, b, a, limit, reading)
+    spread_is_symmetric(other.unrolled(), a, limit)
+    unrolling_limits_spread(self, a, other.unrolled(), limit, reading)
   }
 
   Outcome { range, may_overflow: products_overflow(a, b, @width, reading) }
@@ -178,8 +178,14 @@ spec fn Range.holds_negations(self, other: Range, reading: Reading) -> Bool {
   }
 }
 
-spec fn Range.products_are_in(self, span: Interval, other: Range, reading: Reading) -> Bool {
-  every x: i128, y: i128 {
-    if @holds_number(x, reading) and other.holds_number(y, reading) { span.holds(x * y) }
+// Whether any two products differ by less than a limit.
+spec fn Range.products_are_within(self, limit: Int, other: Range, reading: Reading) -> Bool {
+  every x: i128, y: i128, u: i128, v: i128 {
+    if @holds_number(x, reading)
+        and other.holds_number(y, reading)
+        and @holds_number(u, reading)
+        and other.holds_number(v, reading) {
+      product_gap(x, y, u, v) < limit
+    }
   }
 }

@@ -79,6 +79,14 @@ proof fn corners_limit_spread(span: Interval, a: Interval, b: Interval) {
   claim spread_is_under(a, b, span.size())
 }
 
+proof fn close_corners_limit_spread(a: Interval, b: Interval, limit: Int) {
+  require every x in [a.low, a.high], y in [b.low, b.high] {
+    every u in [a.low, a.high], v in [b.low, b.high] { product_gap(x, y, u, v) < limit }
+  }
+
+  claim spread_is_under(a, b, limit)
+}
+
 proof fn spread_is_symmetric(a: Interval, b: Interval, limit: Int) {
   require spread_is_under(a, b, limit)
   claim spread_is_under(b, a, limit)
