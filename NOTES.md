@@ -13,7 +13,7 @@
 4. Assuming a comparison never loses a pair of words for which it holds. It makes each side as short as it can be, and gives none if there's no such pair.
 5. The bounds of a range, signed or unsigned, are the least and greatest values that it holds.
 6. `add`, `subtract`, `negate`, `truncate`, `extend`, `meet` and `join_all` give the shortest range that there could be. Other results stay within the lengths that README.md gives.
-7. A caller's mistake, such as mixing widths, panics, even if a range is empty.
+7. A caller's mistake, such as adding ranges of different widths, panics, even if a range is empty.
 
 ## Other rules
 - A range prints as its first and last words, unsigned, as in `[250, 5]`, or as `empty`. The full range always starts at 0.

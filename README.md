@@ -50,7 +50,7 @@ A reading is `:signed` or `:unsigned`. Each operation below takes one, and retur
 - Division rounds toward 0. A zero divisor adds no word to the range, so if your machine gives it a result, join that in when `may_be_undefined` is set.
 - A shift's count is a range of any width, read as unsigned. One that's too large is taken as every count from 0 to the width, which covers machines that mask it and those that shift every bit out.
 - If an operand is empty, so is the result, and no flag is set.
-- Mixing widths is a caller's mistake, and panics. So does a width outside 1 to 64, making a range from words that don't fit or from `low` above `high`, truncating to a wider width or extending to a narrower one.
+- Mixing widths is a caller's mistake, and panics. So does a width outside 1 to 64, making a range from words that don't fit or from `low` above `high`, truncating to a wider width or extending to a narrower one. But `==` never panics: ranges of different widths are just unequal.
 - There's no widening operator. A loop's range can grow by one word at each join, so use `Range.full` if it hasn't settled after a few rounds.
 
 An operation takes about 10 to 100 ns on 64-bit ranges, however long they are (bench/main.stet).

@@ -4,11 +4,11 @@ import sim
 import tasks
 import wordrange { Comparison, Range, Reading, Width }
 
-// The panic has to come from a `require`, and not from some later accident.
-fn expect_refused<T: Copy + Owned>(call: concurrent fn() -> T) {
+// The panic has to come from a `require` or a type's `where`, and not from some later accident.
+fn expect_refused<T: Copy + Owned>(call: concurrent fn() -> T, kind: Str = "Requires") {
   sim.allow_panics(1)
   expect tasks.isolated(() => call()) fails tasks.StopReport { reason: :panic, .. }
-  expect runtime.last_stop()?.kind == "Requires"
+  expect runtime.last_stop()?.kind == kind
 }
 
 // Many operations return early for an empty or a full range, which mustn't skip the check.
@@ -61,6 +61,12 @@ test "a range can be resized to its own width, and one bit the wrong way panics"
 
 test "a width outside 1 to 64 panics" {
   width = each(-1, 0, 65)
-  sim.allow_panics(1)
-  expect tasks.isolated(() => Range.empty(width)) fails tasks.StopReport { reason: :panic, .. }
+  expect_refused(() => Range.empty(width), kind: "Where")
+  expect_refused(() => Range.full(width), kind: "Where")
+  expect_refused(() => Range(width, 0, 0), kind: "Where")
+  expect_refused(() => Range.of_numbers(width, 0, 0), kind: "Where")
+  expect_refused(() => Range.constant(width, 0), kind: "Where")
+  expect_refused(() => Range.join_all(width, []), kind: "Where")
+  expect_refused(() => Range.empty(8).truncate(width, :signed), kind: "Where")
+  expect_refused(() => Range.empty(8).extend(width, :signed), kind: "Where")
 }

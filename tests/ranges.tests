@@ -53,5 +53,10 @@ test "the full range is the same wherever it starts" {
   expect Range.full(64).bounds(:signed) == Interval { low: Int.min_value(), high: Int.max_value() }
 }
 
+test "ranges of different widths are unequal" {
+  expect Range.constant(8, 1) != Range.constant(16, 1)
+  expect Range.empty(8) != Range.empty(16)
+}
+
 expect Range.constant(64, -1).only_word() == u64.max_value()
 expect "{Range.of_numbers(8, -6, 5)} {Range.empty(8)}" == "[250, 5] empty"
