@@ -120,7 +120,6 @@ pub fn Range.multiply(self, other: Range, reading: Reading) -> Outcome {
     close_corners_limit_spread(a, b, limit)
     spread_is_symmetric(a, b, limit)
     unrolling_limits_spread(other, b, a, limit, reading)
-    spread_is_symmetric(other.unrolled(), a, limit)
     unrolling_limits_spread(self, a, other.unrolled(), limit, reading)
   }
 

@@ -204,7 +204,7 @@ fn shift_piece_right(piece: Interval?, least: Distance, most: Distance, width: W
   } by {
     // The number stays between the two ends, and each end between its own two extremes.
     halving_keeps_order(low, x, distance)
-    halving_keeps_order(x, high, distance)
+    halving_keeps_order(x, high, distance)  // It stays under the high end too.
     halving_shrinks(low, least, distance)
     halving_shrinks(low, distance, most)
     halving_shrinks(high, least, distance)  // The same goes for the high end.

@@ -56,8 +56,6 @@ proof fn remainders_end_in_span(
     spec (near, far) = (a.signed(a.low), a.signed(a.high))
     spec (small, large) = (b.signed(nonzero.low), b.signed(b.high))
     prove a.holds(near) and a.holds(far) and b.holds(small) and b.holds(large)
-    prove near / large == quotient and span.holds(near % large)
-    prove far / small == quotient and span.holds(far % small)
     division_by_magnitudes(near, large)
     division_by_magnitudes(far, small)
     span_covers_inner(span, a.remainders(nonzero).numbers(), width)
