@@ -74,16 +74,16 @@ These hold for every width, every range and both readings.
 - `divide` by a constant, and `shift_right` by a constant that's under the width, with the same rule for ties.
 - `assume`, on both sides. A side that can't be made shorter is left unchanged.
 
-**The rest can be longer than the shortest, but only so much.** These limit a range's `size`, and don't say that it lies inside the interval that it's compared with.
+**The rest can be longer than the shortest, but only so much.** These limit a range's `size`, and don't say that it lies inside the interval that it's compared with. It may not: the bytes 0 to 1 times 200 give `[200, 0]`, which is shorter than 0 to 200, but whose unsigned `bounds` are 0 to 255.
 - A product, a quotient or a shift is no longer than the plain interval from its least exact result to its greatest. A count that's too large is taken as every count from 0 to the width.
 - A left shift by counts from n up, all under the width, lacks at least 2^n - 1 words.
 - A remainder is no longer than the interval that spans 0 and the dividends, cut down to the numbers that are nearer to 0 than the farthest divisor.
 - If every pair of operands has the same quotient, a remainder is no longer than the interval from its least result to its greatest. So constants give a constant.
 - The result is empty if either operand is, or if a divisor can only be 0.
 
-**`join_all` keeps up with a long list.** Its work is at most a fixed number of steps for each range.
+**`join_all` keeps up with a long list.** It takes at most 1,000 steps for each range, and 1,000 more, as Stet counts them.
 
-The proofs take what the real operations do from the definitions at the end of words.stet, and from `may_shift_by` in shifts.stet. proved.stet restates a few of the rules in terms of the language's own integers.
+The proofs take what the real operations do from the definitions at the end of words.stet and wordrange.stet, `may_shift_by` in shifts.stet and `Comparison.holds` in comparisons.stet. proved.stet restates a few of the rules in terms of the language's own integers.
 
 ## What's only tested
 - Each of the caller's mistakes panics. That's checked at run time, unless the compiler proves that a call can't make the mistake.

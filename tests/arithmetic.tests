@@ -92,6 +92,12 @@ test "a product stays short when one factor crosses each seam" {
   expect product.range == Range.of_numbers(8, -130, 0)
 }
 
+test "a product goes the short way around, even if that widens its bounds" {
+  product = Range(8, 0, 1).multiply(Range.constant(8, 200), :unsigned)
+  expect product == Outcome { range: Range(8, 200, 0) }
+  expect product.range.add(Range.constant(8, 10), :unsigned).may_overflow
+}
+
 test "products beyond 128 bits go all the way around" {
   long = Range(64, 0, u64.max_value() - 1)
   expect long.multiply(long, each(Reading.all))

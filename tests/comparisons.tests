@@ -103,3 +103,8 @@ test "a bounds test still bounds a value that has a hole in its range" {
   not_five = Range(8, 6, 4)
   expect not_five.assume(:less, Range.constant(8, 10), :unsigned)?.0 == Range(8, 0, 9)
 }
+
+test "a signed bounds test can forget that a value isn't 0" {
+  not_zero = Range(8, 1, 255)
+  expect not_zero.assume(:less, Range.constant(8, 10), :signed)?.0 == Range.of_numbers(8, -128, 9)
+}
