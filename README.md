@@ -66,7 +66,7 @@ These hold for every width, every range and both readings.
 - A flag is set if some words of the operands really overflow or are undefined, and never otherwise.
 - `assume` gives none if the comparison can't hold, and never otherwise.
 - `size` is the number of words that a range holds, and `==` compares the words of two ranges of one width. `has`, `covers`, `is_empty`, `is_full`, `ends`, `only_word`, `bounds` and `pieces` are exact too, as are the ways to make a range.
-- `pieces` gives each number once, with the lower piece first, and only cuts a range that holds both the least and the greatest number.
+- `pieces` gives each number once, with the lower piece first, and only cuts a range that holds both the least and the greatest number. At least one number lies between two pieces, so the full range is one piece.
 
 **These give the shortest range that there could be.**
 - `add`, `subtract`, `negate` and `truncate`, whose ranges have only words that can really come out.

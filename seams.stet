@@ -3,13 +3,15 @@
 part of wordrange
 
 // The numbers that the words stand for, cut in two if the range crosses the reading's seam.
+// The full range has no gap, so it's one piece.
 pub fn Range.pieces(self, reading: Reading) -> [Interval?; 2] {
   claim every x: i128 {
     @holds_number(x, reading) == (piece_holds(result[0], x) or piece_holds(result[1], x))
   }
 
-  // No number comes twice, and the lower piece comes first.
-  claim if result[1] is some(upper) { result[0] is some(lower) and lower.high < upper.low }
+  // The lower piece comes first, and at least one number lies between the two.
+  claim if result[1] is some(upper) { result[0] is some(lower) and lower.high + 1 < upper.low }
+  claim if @is_full() { result[1] is none }
 
   // Only a range that has both sides of the seam is cut.
   claim if result[1] is not none {
@@ -18,6 +20,7 @@ pub fn Range.pieces(self, reading: Reading) -> [Interval?; 2] {
   }
 
   if @is_empty() { return [none, none] }
+  if @is_full() { return [@bounds(reading), none] }
   low = read_word(@first, @width, reading)
   high = read_word(@last, @width, reading)
   if low <= high { return [Interval { low, high }, none] }

@@ -36,6 +36,31 @@ test "a range's pieces list each of its numbers once, in order" {
   })
 }
 
+test "two pieces have a number between them" {
+  (width, reading) = (each(1..=4), each(Reading.all))
+  for listed in all_ranges(width) {
+    [some(lower), some(upper)] = listed.range.pieces(reading) else continue
+    expect upper.low - lower.high >= 2
+  }
+}
+
+test "the full range is one piece under either reading" {
+  width = each(1..=64)
+  (full, half) = (Range.full(width), i128(1) << (width - 1))
+  expect full.pieces(:signed) == [Interval { low: -half, high: half - 1 }, none]
+  expect full.pieces(:unsigned) == [Interval { low: 0, high: 2 * half - 1 }, none]
+}
+
+expect Range.full(8).pieces(:signed) == [Interval { low: -128, high: 127 }, none]
+expect Range.full(8).pieces(:unsigned) == [Interval { low: 0, high: 255 }, none]
+expect Range.full(1).pieces(:signed) == [Interval { low: -1, high: 0 }, none]
+
+test "a range that lacks only 0 is two signed pieces" {
+  [lower, upper] = Range(8, 1, 255).pieces(:signed)
+  expect lower == Interval { low: -128, high: -1 }
+  expect upper == Interval { low: 1, high: 127 }
+}
+
 test "a range of numbers has exactly the words that they wrap to" {
   for low in -20..20 {
     for size in 1..12 {
