@@ -33,6 +33,7 @@ demo/main.stet works through a small C function, and finds which run-time checks
 | Read its words | `width`, `size()`, `has(word)`, `ends()`, `only_word()`, `is_empty()`, `is_full()`, `covers(other)` and `==` |
 | Read its numbers | `bounds(reading)` gives the least and the greatest. `pieces(reading)` gives exactly its numbers, in up to two intervals. |
 | Merge paths | `join(other)` gives the shortest range that covers both, and a tie goes to the one whose first word is lower. `Range.join_all(width, ranges)` does the same for many, in the time that it takes to sort them. |
+| Settle a loop | `widen(newer)` joins the two, and moves each end that changed out to the next seam. |
 | Combine facts | `meet(other)` gives the shortest range that has the words that are in both. |
 | Follow a branch | `assume(comparison, other, reading)` gives both sides narrowed, or none if the comparison can't hold. It's `:equal`, `:not_equal`, `:less`, `:less_or_equal`, `:greater` or `:greater_or_equal`, and `negated()` gives the one for the else branch. |
 
@@ -51,15 +52,20 @@ A reading is `:signed` or `:unsigned`. Each operation below takes one, and retur
 - A shift's count is a range of any width, read as unsigned. One that's too large is taken as every count from 0 to the width, which covers machines that mask it and those that shift every bit out.
 - If an operand is empty, so is the result, and no flag is set.
 - Mixing widths is a caller's mistake, and panics. So does a width outside 1 to 64, making a range from words that don't fit or from `low` above `high`, truncating to a wider width or extending to a narrower one. But `==` never panics: ranges of different widths are just unequal.
-- There's no widening operator. A loop's range can grow by one word at each join, so use `Range.full` if it hasn't settled after a few rounds.
 
 An operation takes about 10 to 100 ns on 64-bit ranges, however long they are (bench/main.stet).
+
+## Working through a loop
+With `join`, the range at a loop's head can grow by one word in each round. `head.widen(newer)` jumps ahead to a seam instead, and takes no reading. The seams are just before word 0 and just before the least signed number's word, so they cut the circle into halves: 0 to 127 and 128 to 255, for bytes.
+- If `head` is empty, the result is `newer`.
+- Otherwise it starts from their `join`. If the join's last word isn't `head`'s, it moves up to the end of its half. If its first word isn't `head`'s, it moves down to the start of its half. An end that's already there stays. So the bytes `[5, 5]` widened by `[6, 6]` are `[5, 127]`.
+- If the stretch then goes all the way round, or further, the result is the full range.
 
 ## What's proved
 These hold for every width, every range and both readings.
 
 **Nothing is left out.**
-- No operation leaves out a word that the real operation could produce. `join`, `join_all` and `meet` lose no word that they should keep, and `assume` loses no pair of words for which the comparison holds.
+- No operation leaves out a word that the real operation could produce. `join`, `join_all`, `widen` and `meet` lose no word that they should keep, and `assume` loses no pair of words for which the comparison holds.
 - Nothing panics, apart from the caller's mistakes above.
 
 **These answers are exact.**
@@ -67,6 +73,7 @@ These hold for every width, every range and both readings.
 - `assume` gives none if the comparison can't hold, and never otherwise.
 - `size` is the number of words that a range holds, and `==` compares the words of two ranges of one width. `has`, `covers`, `is_empty`, `is_full`, `ends`, `only_word`, `bounds` and `pieces` are exact too, as are the ways to make a range.
 - `pieces` gives each number once, with the lower piece first, and only cuts a range that holds both the least and the greatest number. At least one number lies between two pieces, so the full range is one piece.
+- `widen` gives just the words that its rules above call for. It gives the old range if that covers the newer one, and never otherwise.
 
 **These give the shortest range that there could be.**
 - `add`, `subtract`, `negate` and `truncate`, whose ranges have only words that can really come out.

@@ -6,7 +6,7 @@
 
 pub module
 
-part arithmetic, comparisons, division, resizing, seams, sets, shifts
+part arithmetic, comparisons, division, resizing, seams, sets, shifts, widening
 part proofs/covers, proofs/sources, proofs/spans
 
 must not panic

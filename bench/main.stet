@@ -27,6 +27,7 @@ fn main() {
   ranges = List.filled_by(range_count, _ => draw_range(edit rng))
   counts = Range(8, 1, 5)
   time("join", ranges, (a, b) => a.join(b))
+  time("widen", ranges, (a, b) => a.widen(b))
   time("add", ranges, (a, b) => a.add(b, :signed).range)
   time("multiply", ranges, (a, b) => a.multiply(b, :signed).range)
   time("divide", ranges, (a, b) => a.divide(b, :signed).range)

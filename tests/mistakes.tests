@@ -21,6 +21,7 @@ test "mixing widths panics" {
   (a, b, reading) = (each_range(width), each_range(other_width), each(Reading.all))
   expect_refused(() => a.covers(b))
   expect_refused(() => a.join(b))
+  expect_refused(() => a.widen(b))
   expect_refused(() => a.meet(b))
   expect_refused(() => a.add(b, reading))
   expect_refused(() => a.subtract(b, reading))
@@ -28,6 +29,10 @@ test "mixing widths panics" {
   expect_refused(() => a.divide(b, reading))
   expect_refused(() => a.remainder(b, reading))
   for comparison in Comparison.all { expect_refused(() => a.assume(comparison, b, reading)) }
+}
+
+test "an empty range of bytes panics when a 16-bit range widens it" {
+  expect_refused(() => Range.empty(8).widen(Range(16, 3, 4)))
 }
 
 test "join_all panics at a range of another width, wherever it is" {

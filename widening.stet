@@ -1,0 +1,45 @@
+// Widening, which lets the range at a loop's head settle in a few rounds.
+//
+// The two seams cut the circle into halves. For bytes, those are 0 to 127 and 128 to 255.
+
+part of wordrange
+
+// Joins a newer range into this one, and moves each end that changed out to the edge of its half of
+// the circle. If this range is empty, the result is the newer one.
+pub fn Range.widen(self, newer: Range) -> Range {
+  require @width == newer.width
+  claim result.width == @width
+  claim result.holds_all(self) and result.holds_all(newer)
+  claim (result == self) == @covers(newer)
+  claim if @is_empty() { result == newer }
+
+  // Otherwise it has just the words of the join, and those between an end that changed and a seam.
+  claim if not @is_empty() {
+    every word: u64 { result.holds(word) == @widens_to(word, @join(newer)) }
+  }
+
+  if @is_empty() { return newer }
+  joined = @join(newer)
+  low_bits = max_word(@width) >> 1  // The top bit says which half a word is in.
+  first = if joined.first == @first { @first } else { joined.first & ~low_bits }
+  last = if joined.last == @last { @last } else { joined.last | low_bits }
+  prove last <= max_word(@width) by { cases @width }
+
+  // Ends that have passed each other make a stretch that goes more than once around.
+  if joined.wraps() and first <= last { return Range.full(@width) }
+  Range(@width, first, last)
+}
+
+spec fn Range.widens_to(self, word: Int, joined: Range) -> Bool {
+  joined.holds(word)
+    or (joined.first != @first and start_of_half(joined.first, @width) <= word < joined.first)
+    or (joined.last != @last and joined.last < word <= end_of_half(joined.last, @width))
+}
+
+spec fn start_of_half(word: Int, width: Width) -> Int {
+  if word < 1 << (width - 1) { 0 } else { 1 << (width - 1) }
+}
+
+spec fn end_of_half(word: Int, width: Width) -> Int {
+  start_of_half(word, width) + (1 << (width - 1)) - 1
+}
