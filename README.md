@@ -88,6 +88,8 @@ These hold for every width, every range and both readings.
 - If every pair of operands has the same quotient, a remainder is no longer than the interval from its least result to its greatest. So constants give a constant.
 - The result is empty if either operand is, or if a divisor can only be 0.
 
+**Widening settles.** A range that's widened again and again, by any ranges at all, changes at most four times, or three if it didn't start empty.
+
 **`join_all` keeps up with a long list.** It takes at most 1,000 steps for each range, and 1,000 more, as Stet counts them.
 
 The proofs take what the real operations do from the definitions at the end of words.stet and wordrange.stet, `may_shift_by` in shifts.stet and `Comparison.holds` in comparisons.stet. proved.stet restates a few of the rules in terms of the language's own integers.

@@ -22,6 +22,24 @@ pub proof fn join_ignores_order(a: Range, b: Range) {
   claim a.join(b) == b.join(a)
 }
 
+// A checker's work on a loop ends, whatever ranges come back to the loop's head.
+pub fn changes_while_widening(start: Range, arrivals: [Range]) -> Int {
+  require every range in arrivals { range.width == start.width }
+  claim result <= if start.is_empty() { 4 } else { 3 }
+
+  var head = start, changes = 0
+  for range in arrivals {
+    invariant head.width == start.width
+    invariant changes + head.changes_left() <= start.changes_left()
+
+    widened = head.widen(range)
+    if widened != head { changes += 1 }
+    head = widened
+  }
+
+  changes
+}
+
 pub proof fn wrapped_sum_is_kept(a: Range, b: Range, x: u64, y: u64) {
   require a.width == 64, b.width == 64, a.has(x), b.has(y)
   claim a.add(b, :unsigned).range.has(x +% y)

@@ -18,6 +18,9 @@ pub fn Range.widen(self, newer: Range) -> Range {
     every word: u64 { result.holds(word) == @widens_to(word, @join(newer)) }
   }
 
+  // This is why a loop's range settles.
+  claim result == self or result.changes_left() < @changes_left()
+
   if @is_empty() { return newer }
   joined = @join(newer)
   low_bits = max_word(@width) >> 1  // The top bit says which half a word is in.
@@ -42,4 +45,15 @@ spec fn start_of_half(word: Int, width: Width) -> Int {
 
 spec fn end_of_half(word: Int, width: Width) -> Int {
   start_of_half(word, width) + (1 << (width - 1)) - 1
+}
+
+// A limit on how many more times widening can change a range. Once it has words, each change puts
+// one more end at a seam, or takes the range out of a single half.
+internal spec fn Range.changes_left(self) -> Int {
+  claim 0 <= result <= if @is_empty() { 4 } else { 3 }
+
+  if @is_empty() { return 4 }
+  Int(@first != start_of_half(@first, @width))
+    + Int(@last != end_of_half(@last, @width))
+    + Int(@first <= @last <= end_of_half(@first, @width))
 }

@@ -1,5 +1,5 @@
 import wordrange { Range }
-import ./model { all_ranges, each_sample_pair }
+import ./model { Listed, all_ranges, each_sample_pair }
 
 // The rule for widening, followed one word at a time.
 fn widened_by_steps(before: Range, newer: Range) -> Range {
@@ -37,6 +37,22 @@ test "widening loses no word, and only changes a range that lacks one" {
     expect (widened == a.range) == a.range.covers(b.range)
   })
 }
+
+// The most times that widening can change a range, by any series of ranges from a list.
+fn most_changes(start: Range, all: [Listed]) -> Int {
+  var next = List<Range>()
+  for listed in all { next.push_unique(start.widen(listed.range)) }
+  next.filter(range => range != start).map(range => 1 + most_changes(range, all)).max() else 0
+}
+
+test "a small range changes at most three times, or four if it starts empty" {
+  all = all_ranges(each(1..=4))
+  for listed in all {
+    expect most_changes(listed.range, all) <= if listed.words.is_empty() { 4 } else { 3 }
+  }
+}
+
+expect most_changes(Range.empty(3), all_ranges(3)) == 4
 
 test "a last word that grows goes up to the end of its half" {
   expect Range(8, 5, 5).widen(Range(8, 6, 6)) == Range(8, 5, 127)
