@@ -61,6 +61,32 @@ With `join`, the range at a loop's head can grow by one word in each round. `hea
 - Otherwise it starts from their `join`. If the join's last word isn't `head`'s, it moves up to the end of its half. If its first word isn't `head`'s, it moves down to the start of its half. An end that's already there stays. So the bytes `[5, 5]` widened by `[6, 6]` are `[5, 127]`.
 - If the stretch then goes all the way round, or further, the result is the full range.
 
+Start the head as the range on entry. In each round, assume the loop's condition, work through the body, and widen the head by what comes back. Stop when a round leaves the head as it was. This is `for (int32_t i = 0; i < 100; i++) a[i] = 0;`:
+
+```stet
+import local/wordrange { Range }
+
+fn main() {
+  (one, hundred) = (Range.constant(32, 1), Range.constant(32, 100))
+  var head = Range.constant(32, 0)
+  loop {
+    (i, _) = head.assume(:less, hundred, :signed) else break  // The body never runs.
+    sum = i.add(one, :signed)
+    widened = head.widen(sum.range)
+    if widened == head {
+      Console.print("{head}")  // [0, 2147483647]
+      Console.print("{i}")  // [0, 99]
+      Console.print("{sum.may_overflow}")  // false
+      break
+    }
+
+    head = widened
+  }
+}
+```
+
+Only rely on the last round's ranges and flags, since earlier rounds haven't seen every value. If a loop changes several variables, widen each of them, and go on until a round changes none. Each changes at most four times.
+
 ## What's proved
 These hold for every width, every range and both readings.
 
@@ -97,5 +123,6 @@ The proofs take what the real operations do from the definitions at the end of w
 ## What's only tested
 - Each of the caller's mistakes panics. That's checked at run time, unless the compiler proves that a call can't make the mistake.
 - How a range prints.
+- What a whole loop comes to, such as 0 to 99 in the one above. The proofs cover each call in it, and that it settles.
 
 Tests also check the operations against a plain model that shares no definition with the proofs. They try every pair of ranges of up to 3 bits, short ranges of 8, 16, 32 and 64 bits, and single words of long ranges at every width.

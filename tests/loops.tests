@@ -1,0 +1,46 @@
+// Whole loops, worked through as README.md says.
+import wordrange { Comparison, Outcome, Range, Reading }
+
+// for (i = start; i comparison limit; i += step)
+data Loop { start: Range, comparison: Comparison, limit: Range, step: Range, reading: Reading }
+
+// What the counter can be in the body, once the head has settled.
+fn Loop.counter(self) -> Range {
+  var head = @start
+  for _ in 0..4 {
+    (i, _) = head.assume(@comparison, @limit, @reading) else return Range.empty(head.width)
+    widened = head.widen(i.add(@step, @reading).range)
+    if widened == head { return i }
+    head = widened
+  }
+
+  panic("the head changed more than three times")
+}
+
+fn int32(number: Int) -> Range { Range.constant(32, number) }
+
+test "an array loop settles in two rounds, with its index in bounds" {
+  var head = int32(0)
+  for last in [0, 99] {
+    (i, _) = head.assume(:less, int32(100), :signed) else panic("the body runs")
+    sum = i.add(int32(1), :signed)
+    head = head.widen(sum.range)
+    expect head == Range(32, 0, 2147483647)
+    expect i == Range.of_numbers(32, 0, last)
+    expect sum == Outcome { range: Range.of_numbers(32, 1, last + 1), may_overflow: false }
+  }
+}
+
+test "a countdown to 0 stays in bounds if it's signed, and wraps if it isn't" {
+  signed = Loop {
+    start: int32(99),
+    comparison: :greater_or_equal,
+    limit: int32(0),
+    step: int32(-1),
+    reading: :signed,
+  }
+
+  expect signed.counter() == Range(32, 0, 99)
+  expect Loop { ..signed, reading: :unsigned }.counter() == Range.full(32)
+  expect Loop { ..signed, start: int32(-1) }.counter() == Range.empty(32)
+}
