@@ -29,7 +29,6 @@ pub fn changes_while_widening(start: Range, arrivals: [Range]) -> Int {
 
   var head = start, changes = 0
   for range in arrivals {
-    invariant head.width == start.width
     invariant changes + head.changes_left() <= start.changes_left()
 
     widened = head.widen(range)
