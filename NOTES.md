@@ -6,11 +6,15 @@
 3. Joining two ranges gives the shortest stretch that covers both. A tie goes to the one whose first word is lower, so the order of the two never matters.
 4. Assuming a comparison never loses a pair of words for which it holds. It makes each side as short as it can be, and gives none if there's no such pair.
 5. The bounds of a range, signed or unsigned, are the least and greatest values that it holds.
-6. `add`, `subtract`, `negate`, `truncate`, `extend`, `meet` and `join_all` give the shortest range that there could be. Other results stay within the lengths that README.md gives.
-7. A caller's mistake, such as adding ranges of different widths, panics, even if a range is empty.
+6. `add`, `subtract`, `negate`, `truncate`, `extend`, `bit_not`, `meet` and `join_all` give the shortest range that there could be. Other results stay within the lengths that README.md gives.
+7. A caller's mistake, such as adding ranges of different widths or testing with a mask or a pattern that doesn't fit the width, panics, even if a range is empty.
 8. Widening leaves out no word of either range. It gives the old range exactly when that covers the new one.
 9. A range that's widened again and again, by any ranges at all, changes at most four times, or three if it didn't start empty, at every width.
 10. When there are two pieces, at least one number lies between them. So the full range is one piece under either reading.
+11. And, or and xor give the shortest range that covers, for each pair of the operands' parts between seams, the stretch from its least real result to its greatest. A tie goes to the lower first word. No bitwise operation sets a flag.
+12. A bitwise result is never longer than the plain interval from its least real result to its greatest, under either reading.
+13. Assuming a bit test loses no word that passes it, and gives none only when no word does. It gives the shortest range that has those words. A tie goes to the old range, and then to the lower first word.
+14. The known bits of a range are exactly those that are the same in all of its words, and none is beyond the width.
 
 ## Other rules
 - A range prints as its first and last words, unsigned, as in `[250, 5]`, or as `empty`. The full range always starts at 0.
