@@ -6,7 +6,7 @@
 
 pub module
 
-part arithmetic, comparisons, division, resizing, seams, sets, shifts, widening
+part arithmetic, bitwise, comparisons, division, resizing, seams, sets, shifts, widening
 part proofs/covers, proofs/sources, proofs/spans
 
 must not panic
@@ -18,6 +18,7 @@ import ./lemmas {
   multiples_are_a_step_apart, product_is_between, products_wrap_alike, quotient_grows,
   shift_clears_low_bits, sums_wrap_alike, whole_turns,
 }
+import ./stretch { Stretch }
 import ./words {
   fits, greatest_number, halved, least_number, max_word, next_number, number_of, read_word,
   word_count, word_of, wrap,
