@@ -1,6 +1,36 @@
-// The bits of a range's words. They're the same under either reading.
+// And, or, xor, not and known bits. A word's bits are the same under either reading, and none of
+// these operations can overflow or be undefined.
 
 part of wordrange
+
+// Each operand is cut at both seams, and each pair of parts has a least and a greatest result. The
+// range is the shortest that covers all of those stretches, with the same rule for ties as join.
+pub fn Range.bit_and(self, other: Range) -> Outcome {
+  require @width == other.width
+
+  Outcome { range: @combined(other, :bit_and) }
+}
+
+// Its range is chosen as bit_and's is.
+pub fn Range.bit_or(self, other: Range) -> Outcome {
+  require @width == other.width
+
+  Outcome { range: @combined(other, :bit_or) }
+}
+
+// Its range is chosen as bit_and's is.
+pub fn Range.bit_xor(self, other: Range) -> Outcome {
+  require @width == other.width
+
+  Outcome { range: @combined(other, :bit_xor) }
+}
+
+// Exactly the complements of its words.
+pub fn Range.bit_not(self) -> Outcome {
+  if @is_empty() { return Outcome.empty(@width) }
+  all_ones = max_word(@width)
+  Outcome { range: Range(@width, all_ones - @last, all_ones - @first) }
+}
 
 // The bits that are 0 in every word of a range, and those that are 1 in every word.
 pub data KnownBits { zeros: u64, ones: u64 }
@@ -11,4 +41,35 @@ pub fn Range.known_bits(self) -> KnownBits? {
   if @wraps() { return KnownBits { zeros: 0, ones: 0 } }  // It has both 0 and all ones.
   known = max_word(@width) & ~Stretch { low: @first, high: @last }.varying_bits()
   KnownBits { zeros: known & ~@first, ones: known & @first }
+}
+
+fn Range.combined(self, other: Range, operation: BitOperation) -> Range {
+  proved require @width == other.width
+
+  (lefts, rights) = (@parts(), other.parts())
+  var ranges = [Range.empty(@width); 9]  // One for each of the 3 by 3 pairs of parts.
+  for at in 0..9 {
+    ranges[at] = combine_parts(lefts[at / 3], rights[at % 3], operation, @width)
+  }
+
+  Range.join_all(@width, ranges)
+}
+
+fn combine_parts(left: Stretch?, right: Stretch?, operation: BitOperation, width: Width) -> Range {
+  (some(a), some(b)) = (left, right) else return Range.empty(width)
+  Stretch { low, high } = a.combined(b, operation)
+  Range(width, low, high)
+}
+
+// The range's words, cut at both seams. There are three parts if it comes back to the half of the
+// circle that it starts in.
+fn Range.parts(self) -> [Stretch?; 3] {
+  if @is_empty() { return [none, none, none] }
+  lower = Stretch { low: 0, high: max_word(@width) >> 1 }
+  upper = Stretch { low: lower.high + 1, high: max_word(@width) }
+  (near, far) = if @first <= lower.high { (lower, upper) } else { (upper, lower) }
+  if @first <= @last <= near.high { return [Stretch { low: @first, high: @last }, none, none] }
+  start = Stretch { ..near, low: @first }
+  if far.low <= @last <= far.high { return [start, Stretch { ..far, high: @last }, none] }
+  [start, far, Stretch { ..near, high: @last }]
 }

@@ -18,7 +18,7 @@ import ./lemmas {
   multiples_are_a_step_apart, product_is_between, products_wrap_alike, quotient_grows,
   shift_clears_low_bits, sums_wrap_alike, whole_turns,
 }
-import ./stretch { Stretch }
+import ./stretch { BitOperation, Stretch }
 import ./words {
   fits, greatest_number, halved, least_number, max_word, next_number, number_of, read_word,
   word_count, word_of, wrap,

@@ -34,4 +34,7 @@ fn main() {
   time("shift_left", ranges, (_, b) => b.shift_left(counts, :signed).range)
   time("shift_right", ranges, (_, b) => b.shift_right(counts, :signed).range)
   time("assume", ranges, (a, b) => a.assume(:less, b, :signed)?.0 else Range.empty(64))
+  time("bit_and", ranges, (a, b) => a.bit_and(b).range)
+  time("bit_or", ranges, (a, b) => a.bit_or(b).range)
+  time("bit_xor", ranges, (a, b) => a.bit_xor(b).range)
 }

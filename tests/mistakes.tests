@@ -28,11 +28,18 @@ test "mixing widths panics" {
   expect_refused(() => a.multiply(b, reading))
   expect_refused(() => a.divide(b, reading))
   expect_refused(() => a.remainder(b, reading))
+  expect_refused(() => a.bit_and(b))
+  expect_refused(() => a.bit_or(b))
+  expect_refused(() => a.bit_xor(b))
   for comparison in Comparison.all { expect_refused(() => a.assume(comparison, b, reading)) }
 }
 
 test "an empty range of bytes panics when a 16-bit range widens it" {
   expect_refused(() => Range.empty(8).widen(Range(16, 3, 4)))
+}
+
+test "an empty range of bytes xor a 16-bit range panics" {
+  expect_refused(() => Range.empty(8).bit_xor(Range(16, 3, 4)))
 }
 
 test "join_all panics at a range of another width, wherever it is" {
