@@ -6,7 +6,7 @@
 
 pub module
 
-part arithmetic, bitwise, comparisons, division, resizing, seams, sets, shifts, widening
+part arithmetic, bit_tests, bitwise, comparisons, division, resizing, seams, sets, shifts, widening
 part proofs/covers, proofs/sources, proofs/spans
 
 must not panic
@@ -18,6 +18,7 @@ import ./lemmas {
   multiples_are_a_step_apart, product_is_between, products_wrap_alike, quotient_grows,
   shift_clears_low_bits, sums_wrap_alike, whole_turns,
 }
+import ./masks { BitTest }
 import ./stretch { BitOperation, Stretch }
 import ./words {
   fits, greatest_number, halved, least_number, max_word, next_number, number_of, read_word,
@@ -27,6 +28,7 @@ import ./words {
 pub type Width = words.Width
 pub type Reading = words.Reading
 pub type Interval = interval.Interval
+pub type Equality = masks.Equality
 
 // The words from first up to last, passing from the largest word to 0 if last is the lower.
 // Each set of words is stored in one way, so `==` compares the sets.

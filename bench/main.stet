@@ -1,6 +1,6 @@
 // Times each operation on 64-bit ranges, many of which cross a seam.
 import random
-import wordrange { Range }
+import wordrange { Equality, Range }
 
 const range_count = 1000
 
@@ -22,6 +22,12 @@ fn time(name: Str, ranges: [Range], operation: fn(Range, Range) -> Range) {
   Console.print("{name.pad_end(12)} {nanoseconds} ns, for a mean size of {total_size / calls}")
 }
 
+// The mask and the pattern come from another range's ends, so that they change with each call.
+fn test_bits(range: Range, equality: Equality, source: Range) -> Range {
+  (mask, bits) = source.ends() else return range
+  range.assume_masked(mask, equality, bits & mask) else Range.empty(64)
+}
+
 fn main() {
   var rng = random.new(1)
   ranges = List.filled_by(range_count, _ => draw_range(edit rng))
@@ -37,4 +43,6 @@ fn main() {
   time("bit_and", ranges, (a, b) => a.bit_and(b).range)
   time("bit_or", ranges, (a, b) => a.bit_or(b).range)
   time("bit_xor", ranges, (a, b) => a.bit_xor(b).range)
+  time("masked ==", ranges, (a, b) => test_bits(a, :equal, b))
+  time("masked !=", ranges, (a, b) => test_bits(a, :not_equal, b))
 }

@@ -2,7 +2,7 @@
 import runtime
 import sim
 import tasks
-import wordrange { Comparison, Range, Reading, Width }
+import wordrange { Comparison, Equality, Range, Reading, Width }
 
 // The panic has to come from a `require` or a type's `where`, and not from some later accident.
 fn expect_refused<T: Copy + Owned>(call: concurrent fn() -> T, kind: Str = "Requires") {
@@ -54,6 +54,14 @@ test "a range can end at the largest word, and one more panics" {
   expect Range(width, largest, largest).only_word() == largest
   expect_refused(() => Range(width, largest + 1, 0))
   expect_refused(() => Range(width, 0, largest + 1))
+}
+
+test "a mask or a pattern can be the largest word, and one more panics" {
+  (width, equality) = (each(2, 8, 32, 63), each(Equality.all))
+  (range, largest) = (each_range(width), (u64(1) << width) - 1)
+  expect Range.full(width).assume_masked(largest, equality, largest) is not none
+  expect_refused(() => range.assume_masked(largest + 1, equality, 0))
+  expect_refused(() => range.assume_masked(largest, equality, largest + 1))
 }
 
 test "low can equal high, and one more panics" {
