@@ -27,6 +27,11 @@ pub fn Range.bit_xor(self, other: Range) -> Outcome {
 
 // Exactly the complements of its words.
 pub fn Range.bit_not(self) -> Outcome {
+  claim result.range.width == @width and not result.may_overflow and not result.may_be_undefined
+  claim every word: u64 { result.range.holds(word ^ max_word(@width)) == @holds(word) } by {
+    flipping_subtracts(word, @width)
+  }
+
   if @is_empty() { return Outcome.empty(@width) }
   all_ones = max_word(@width)
   Outcome { range: Range(@width, all_ones - @last, all_ones - @first) }
@@ -37,10 +42,34 @@ pub data KnownBits { zeros: u64, ones: u64 }
 
 // Returns none if the range is empty. Neither word has a bit beyond the width.
 pub fn Range.known_bits(self) -> KnownBits? {
+  claim (result is none) == @is_empty()
+  claim every bits: u64 {
+    if result is some(known) { (bits & known.zeros == bits) == @always_masks_to(bits, 0) }
+  } by {
+    shared_bits_are_known(self, bits, 0)
+  }
+
+  claim every bits: u64 {
+    if result is some(known) { (bits & known.ones == bits) == @always_masks_to(bits, bits) }
+  } by {
+    shared_bits_are_known(self, bits, bits)
+  }
+
   if @is_empty() { return none }
-  if @wraps() { return KnownBits { zeros: 0, ones: 0 } }  // It has both 0 and all ones.
-  known = max_word(@width) & ~Stretch { low: @first, high: @last }.varying_bits()
-  KnownBits { zeros: known & ~@first, ones: known & @first }
+  fixed = @fixed_bits()
+  KnownBits { zeros: fixed & ~@first, ones: fixed & @first }
+}
+
+fn Range.fixed_bits(self) -> u64 {
+  if @wraps() { return 0 }  // It has both 0 and all ones.
+  max_word(@width) & ~Stretch { low: @first, high: @last }.varying_bits()
+}
+
+// Whether a mask fits the width, and leaves one pattern of every word.
+pub spec fn Range.always_masks_to(self, mask: u64, pattern: u64) -> Bool {
+  mask <= max_word(@width) and every word: u64 {
+    if @holds(word) { word & mask == pattern }
+  }
 }
 
 fn Range.combined(self, other: Range, operation: BitOperation) -> Range {

@@ -1,7 +1,11 @@
 // Stretches of words that don't wrap, and what their bits can be. Nothing here depends on a width.
 
+part proofs/bits
+
 // The words from low to high, including both.
 pub data Stretch { low: u64, high: u64 } where low <= high
+
+pub spec fn Stretch.holds(self, word: u64) -> Bool { @low <= word <= @high }
 
 pub type BitOperation = bit_and | bit_or | bit_xor
 
@@ -18,12 +22,22 @@ pub fn Stretch.combined(self, other: Stretch, operation: BitOperation) -> Stretc
 pub fn Stretch.flipped(self) -> Stretch { Stretch { low: ~@high, high: ~@low } }
 
 // The bits that aren't the same in all of its words.
-pub fn Stretch.varying_bits(self) -> u64 { smeared(@low ^ @high) }
+pub fn Stretch.varying_bits(self) -> u64 {
+  claim smears_to(@low ^ @high, result)
+
+  smeared(@low ^ @high)
+}
 
 // A word's highest 1 bit, and every bit below that.
 pub fn smeared(word: u64) -> u64 {
+  claim smears_to(word, result) by bits
+
   if word == 0 { 0 } else { u64.max_value() >> word.leading_zeros() }
 }
+
+// This ties each bit only to its neighbor, which keeps a proof by bits small. So the lemmas take
+// each smeared word as a parameter, and don't work it out.
+pub spec fn smears_to(word: u64, bits: u64) -> Bool { bits == word | (bits >> 1) }
 
 // These are the bounds in section 4-3 of Hacker's Delight, without its loops over the bits.
 

@@ -7,7 +7,7 @@
 pub module
 
 part arithmetic, bit_tests, bitwise, comparisons, division, resizing, seams, sets, shifts, widening
-part proofs/covers, proofs/sources, proofs/spans
+part proofs/bitwise, proofs/covers, proofs/sources, proofs/spans
 
 must not panic
 
@@ -19,7 +19,7 @@ import ./lemmas {
   shift_clears_low_bits, sums_wrap_alike, whole_turns,
 }
 import ./masks { BitTest }
-import ./stretch { BitOperation, Stretch }
+import ./stretch { BitOperation, Stretch, only_varying_bits_vary, varying_bits_all_vary }
 import ./words {
   fits, greatest_number, halved, least_number, max_word, next_number, number_of, read_word,
   word_count, word_of, wrap,
