@@ -7,6 +7,13 @@ part of wordrange
 // range is the shortest that covers all of those stretches, with the same rule for ties as join.
 pub fn Range.bit_and(self, other: Range) -> Outcome {
   require @width == other.width
+  claim result.range.width == @width and not result.may_overflow and not result.may_be_undefined
+  claim every x: u64, y: u64 {
+    if @holds(x) and other.holds(y) { result.range.holds(x & y) }
+  }
+
+  claim result.range.is_best_cover(self, :bit_and, other)
+  claim result.range.is_no_longer_than_results(self, :bit_and, other)
 
   Outcome { range: @combined(other, :bit_and) }
 }
@@ -14,6 +21,13 @@ pub fn Range.bit_and(self, other: Range) -> Outcome {
 // Its range is chosen as bit_and's is.
 pub fn Range.bit_or(self, other: Range) -> Outcome {
   require @width == other.width
+  claim result.range.width == @width and not result.may_overflow and not result.may_be_undefined
+  claim every x: u64, y: u64 {
+    if @holds(x) and other.holds(y) { result.range.holds(x | y) }
+  }
+
+  claim result.range.is_best_cover(self, :bit_or, other)
+  claim result.range.is_no_longer_than_results(self, :bit_or, other)
 
   Outcome { range: @combined(other, :bit_or) }
 }
@@ -21,6 +35,13 @@ pub fn Range.bit_or(self, other: Range) -> Outcome {
 // Its range is chosen as bit_and's is.
 pub fn Range.bit_xor(self, other: Range) -> Outcome {
   require @width == other.width
+  claim result.range.width == @width and not result.may_overflow and not result.may_be_undefined
+  claim every x: u64, y: u64 {
+    if @holds(x) and other.holds(y) { result.range.holds(x ^ y) }
+  }
+
+  claim result.range.is_best_cover(self, :bit_xor, other)
+  claim result.range.is_no_longer_than_results(self, :bit_xor, other)
 
   Outcome { range: @combined(other, :bit_xor) }
 }
@@ -66,7 +87,7 @@ fn Range.fixed_bits(self) -> u64 {
 }
 
 // Whether a mask fits the width, and leaves one pattern of every word.
-pub spec fn Range.always_masks_to(self, mask: u64, pattern: u64) -> Bool {
+spec fn Range.always_masks_to(self, mask: u64, pattern: u64) -> Bool {
   mask <= max_word(@width) and every word: u64 {
     if @holds(word) { word & mask == pattern }
   }
@@ -74,6 +95,17 @@ pub spec fn Range.always_masks_to(self, mask: u64, pattern: u64) -> Bool {
 
 fn Range.combined(self, other: Range, operation: BitOperation) -> Range {
   proved require @width == other.width
+  claim result.width == @width
+  claim every x: u64, y: u64 {
+    if @holds(x) and other.holds(y) { result.holds(operation.of(x, y)) }
+  } by {
+    prove @has_in_one_part(x, x) and other.has_in_one_part(y, y)
+  }
+
+  claim result.is_best_cover(self, operation, other)
+  claim result.is_no_longer_than_results(self, operation, other) by {
+    no_span_is_shorter(result, self, operation, other)
+  }
 
   (lefts, rights) = (@parts(), other.parts())
   var ranges = [Range.empty(@width); 9]  // One for each of the 3 by 3 pairs of parts.
@@ -81,18 +113,49 @@ fn Range.combined(self, other: Range, operation: BitOperation) -> Range {
     ranges[at] = combine_parts(lefts[at / 3], rights[at % 3], operation, @width)
   }
 
+  prove every i in 0..3, j in 0..3 {
+    ranges[3 * i + j] == combine_parts(lefts[i], rights[j], operation, @width)
+  }
+
+  prove every rival: Range {
+    if rival.width == @width {
+      rival.covers_each(ranges) == rival.holds_stretches(self, operation, other)
+    }
+  } by {
+    parts_give_the_stretches(rival, self, operation, other)
+  }
+
   Range.join_all(@width, ranges)
 }
 
 fn combine_parts(left: Stretch?, right: Stretch?, operation: BitOperation, width: Width) -> Range {
+  proved require part_fits(left, width) and part_fits(right, width)
+  claim result.width == width
+  claim every word: u64 {
+    result.holds(word)
+      == (left is some(a) and right is some(b) and a.combined(b, operation).holds(word))
+  }
+
   (some(a), some(b)) = (left, right) else return Range.empty(width)
   Stretch { low, high } = a.combined(b, operation)
+  prove every x: u64, y: u64 {
+    if a.holds(x) and b.holds(y) { operation.of(x, y) <= max_word(width) }
+  } by {
+    results_share_a_half(operation, x, y, x, y, width)
+  }
+
   Range(width, low, high)
 }
 
 // The range's words, cut at both seams. There are three parts if it comes back to the half of the
 // circle that it starts in.
 fn Range.parts(self) -> [Stretch?; 3] {
+  claim every part in result { part_fits(part, @width) }
+  claim every x: u64, y: u64 {
+    @has_in_one_part(x, y)
+      == any at in 0..3 { result[at] is some(part) and part.holds(x) and part.holds(y) }
+  }
+
   if @is_empty() { return [none, none, none] }
   lower = Stretch { low: 0, high: max_word(@width) >> 1 }
   upper = Stretch { low: lower.high + 1, high: max_word(@width) }
@@ -101,4 +164,54 @@ fn Range.parts(self) -> [Stretch?; 3] {
   start = Stretch { ..near, low: @first }
   if far.low <= @last <= far.high { return [start, Stretch { ..far, high: @last }, none] }
   [start, far, Stretch { ..near, high: @last }]
+}
+
+spec fn part_fits(part: Stretch?, width: Width) -> Bool {
+  if part is some(stretch) { stretch.high <= max_word(width) } else { true }
+}
+
+// Whether it has two words, with no seam on its way from one to the other.
+spec fn Range.has_in_one_part(self, x: u64, y: u64) -> Bool {
+  @holds(x) and @holds(y) and share_a_half(x, y, @width) and (x < @first) == (y < @first)
+}
+
+spec fn share_a_half(x: u64, y: u64, width: Width) -> Bool {
+  max(x, y) < 1 << width and start_of_half(x, width) == start_of_half(y, width)
+}
+
+// Whether it holds every word between two results that come from the same pair of parts.
+spec fn Range.holds_stretches(self, a: Range, operation: BitOperation, b: Range) -> Bool {
+  @width == a.width and every x: u64, y: u64, u: u64, v: u64, word: u64 {
+    if a.has_in_one_part(x, u)
+        and b.has_in_one_part(y, v)
+        and operation.of(x, y) <= word <= operation.of(u, v) {
+      @holds(word)
+    }
+  }
+}
+
+spec fn Range.is_best_cover(self, a: Range, operation: BitOperation, b: Range) -> Bool {
+  @holds_stretches(a, operation, b) and every rival: Range {
+    if rival.holds_stretches(a, operation, b) { @is_or_beats(rival) }
+  }
+}
+
+// Whether it's no longer than the plain interval from the least result to the greatest, under
+// either reading.
+spec fn Range.is_no_longer_than_results(self, a: Range, operation: BitOperation, b: Range) -> Bool {
+  every span: Interval, reading: Reading {
+    if a.combines_into(span, operation, b, reading) { @size() <= span.size() }
+  }
+}
+
+spec fn Range.combines_into(
+  self,
+  span: Interval,
+  operation: BitOperation,
+  other: Range,
+  reading: Reading,
+) -> Bool {
+  every x: u64, y: u64 {
+    if @holds(x) and other.holds(y) { span.holds(number_of(operation.of(x, y), @width, reading)) }
+  }
 }

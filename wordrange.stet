@@ -19,7 +19,7 @@ import ./lemmas {
   shift_clears_low_bits, sums_wrap_alike, whole_turns,
 }
 import ./masks { BitTest }
-import ./stretch { BitOperation, Stretch, only_varying_bits_vary, varying_bits_all_vary }
+import ./stretch { BitOperation, Stretch, only_varying_bits_vary, smears_to, varying_bits_all_vary }
 import ./words {
   fits, greatest_number, halved, least_number, max_word, next_number, number_of, read_word,
   word_count, word_of, wrap,

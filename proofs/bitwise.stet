@@ -43,3 +43,156 @@ proof fn shared_bits_are_known(range: Range, mask: u64, pattern: u64) {
     }
   }
 }
+
+// A result's top bit depends only on the top bits of its operands.
+proof fn results_share_a_half(
+  operation: BitOperation,
+  x: u64,
+  y: u64,
+  u: u64,
+  v: u64,
+  width: Width,
+) {
+  require share_a_half(x, u, width), share_a_half(y, v, width)
+  claim share_a_half(operation.of(x, y), operation.of(u, v), width)
+
+  spec all_ones = max_word(width)
+  prove smears_to(all_ones, all_ones) by bits
+  prove all_ones >> 1 == (1 << (width - 1)) - 1
+  top_bits_combine(x, y, all_ones)
+  top_bits_combine(u, v, all_ones)
+}
+
+proof fn top_bits_combine(x: u64, y: u64, all_ones: u64) {
+  require smears_to(all_ones, all_ones), x <= all_ones, y <= all_ones
+
+  spec low_bits = all_ones >> 1
+  claim x & y <= all_ones and (x & y > low_bits) == (x > low_bits and y > low_bits) by bits
+  claim x | y <= all_ones and (x | y > low_bits) == (x > low_bits or y > low_bits) by bits
+  claim x ^ y <= all_ones and (x ^ y > low_bits) == ((x > low_bits) != (y > low_bits)) by bits
+}
+
+spec fn Range.covers_combined_parts(self, a: Range, operation: BitOperation, b: Range) -> Bool {
+  require @width == a.width, a.width == b.width
+
+  every i in 0..3, j in 0..3 {
+    @covers(combine_parts(a.parts()[i], b.parts()[j], operation, @width))
+  }
+}
+
+proof fn parts_give_the_stretches(rival: Range, a: Range, operation: BitOperation, b: Range) {
+  require rival.width == a.width, a.width == b.width
+  claim if rival.covers_combined_parts(a, operation, b) {
+    rival.holds_stretches(a, operation, b)
+  } by {
+    prove every x: u64, y: u64, u: u64, v: u64, word: u64 {
+      if a.has_in_one_part(x, u)
+          and b.has_in_one_part(y, v)
+          and operation.of(x, y) <= word <= operation.of(u, v) {
+        rival.holds(word)
+      }
+    } by {
+      spec (left, right) = (a.parts()[a.part_with(x, u)], b.parts()[b.part_with(y, v)])
+      prove combine_parts(left, right, operation, a.width).holds(word)
+    }
+  }
+
+  claim if rival.holds_stretches(a, operation, b) {
+    rival.covers_combined_parts(a, operation, b)
+  } by {
+    prove every i in 0..3, j in 0..3 {
+      rival.covers(combine_parts(a.parts()[i], b.parts()[j], operation, a.width))
+    } by {
+      if a.parts()[i] is some(left) and b.parts()[j] is some(right) {
+        rival_holds_stretch(rival, a, operation, b, left, right)
+      }
+    }
+  }
+}
+
+spec fn Range.part_with(self, x: u64, y: u64) -> Int {
+  opaque
+
+  claim 0 <= result < 3
+  claim if @has_in_one_part(x, y) {
+    @parts()[result] is some(part) and part.holds(x) and part.holds(y)
+  }
+
+  @parts().find_where(part => part is some(stretch) and stretch.holds(x) and stretch.holds(y))
+    else 0
+}
+
+proof fn rival_holds_stretch(
+  rival: Range,
+  a: Range,
+  operation: BitOperation,
+  b: Range,
+  left: Stretch,
+  right: Stretch,
+) {
+  require rival.holds_stretches(a, operation, b)
+  require every x: u64, u: u64 {
+    if left.holds(x) and left.holds(u) { a.has_in_one_part(x, u) }
+  }
+
+  require every y: u64, v: u64 {
+    if right.holds(y) and right.holds(v) { b.has_in_one_part(y, v) }
+  }
+
+  claim every word: u64 {
+    if left.combined(right, operation).holds(word) { rival.holds(word) }
+  }
+}
+
+// A stretch never crosses a seam, so a span that has its ends has all of it.
+proof fn no_span_is_shorter(best: Range, a: Range, operation: BitOperation, b: Range) {
+  require a.width == b.width, best.is_best_cover(a, operation, b)
+  claim best.is_no_longer_than_results(a, operation, b)
+
+  prove every span: Interval, reading: Reading {
+    if a.combines_into(span, operation, b, reading) { best.size() <= span.size() }
+  } by {
+    span_holds_stretches(span, a, operation, b, reading)
+  }
+}
+
+proof fn span_holds_stretches(
+  span: Interval,
+  a: Range,
+  operation: BitOperation,
+  b: Range,
+  reading: Reading,
+) {
+  require a.width == b.width, a.combines_into(span, operation, b, reading)
+
+  spec cover = Range.of_interval(a.width, span)
+  claim cover.holds_stretches(a, operation, b)
+
+  prove every x: u64, y: u64, u: u64, v: u64, word: u64 {
+    if a.has_in_one_part(x, u)
+        and b.has_in_one_part(y, v)
+        and operation.of(x, y) <= word <= operation.of(u, v) {
+      cover.holds(word)
+    }
+  } by {
+    results_share_a_half(operation, x, y, u, v, a.width)
+    span_holds_between(span, operation.of(x, y), word, operation.of(u, v), a.width, reading)
+  }
+}
+
+proof fn span_holds_between(
+  span: Interval,
+  low: u64,
+  word: u64,
+  high: u64,
+  width: Width,
+  reading: Reading,
+) {
+  require low <= word <= high, share_a_half(low, high, width)
+  require span.holds(number_of(low, width, reading)), span.holds(number_of(high, width, reading))
+  claim Range.of_interval(width, span).holds(word)
+
+  spec number = read_word(word, width, reading)
+  prove span.holds(number) and word_of(number, width) == word
+  prove Range.of_interval(width, span).holds_wrapped(number)
+}
