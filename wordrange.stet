@@ -7,10 +7,11 @@
 pub module
 
 part arithmetic, bit_tests, bitwise, comparisons, division, resizing, seams, sets, shifts, widening
-part proofs/bitwise, proofs/covers, proofs/sources, proofs/spans
+part proofs/bitwise, proofs/covers, proofs/gaps, proofs/sources, proofs/spans
 
 must not panic
 
+import arrays
 import cost
 import ./interval
 import ./lemmas {
@@ -19,7 +20,9 @@ import ./lemmas {
   shift_clears_low_bits, sums_wrap_alike, whole_turns,
 }
 import ./masks { BitTest }
-import ./stretch { BitOperation, Stretch, only_varying_bits_vary, smears_to, varying_bits_all_vary }
+import ./stretch {
+  BitOperation, Stretch, only_varying_bits_vary, part_holds, smears_to, varying_bits_all_vary,
+}
 import ./words {
   fits, greatest_number, halved, least_number, max_word, next_number, number_of, read_word,
   word_count, word_of, wrap,

@@ -1,0 +1,94 @@
+// Lemmas that show that a bit test's range leaves out the best gap between the words that pass.
+
+part of wordrange
+
+proof fn masking_twice_changes_nothing(mask: u64) {
+  claim every word: u64 { (word & mask) & mask == word & mask } by bits
+}
+
+spec fn Range.covers_sifted(self, range: Range, test: BitTest) -> Bool {
+  require range.has_words
+
+  @width == range.width and every i in 0..2, j in 0..2 {
+    @covers(Range.of_part(@width, test.sift(range.stretches()[i])[j]))
+  }
+}
+
+// A rival may leave out a gap that's inside a part. Then some cover of all the parts is as good.
+proof fn other_gaps_are_no_better(best: Range, rival: Range, range: Range, test: BitTest) {
+  require range.has_words, test.mask <= max_word(range.width), best.width == range.width
+  require rival.keeps_passing(range, test.mask, test.equality, test.pattern)
+  require every cover: Range {
+    if cover.covers_sifted(range, test) { best.is_or_beats(cover) }
+  }
+
+  claim best.is_or_beats(rival)
+
+  prove every i in 0..2, j in 0..2 {
+    best.is_or_beats(rival)
+      or rival.covers(Range.of_part(range.width, test.sift(range.stretches()[i])[j]))
+  } by {
+    spec parts = test.sift(range.stretches()[i])
+    if parts[j] is some(part) {
+      gap_is_inside(rival, part, test)
+      if test.equality is :equal {
+        spec cover = all_matches(range.width, test)
+        prove cover.covers_sifted(range, test)
+        prove cover.is_or_beats(rival)
+      } else if parts[0] is some(lower) {
+        prove j == 1
+        spec cover = Range(range.width, part.low, lower.high)
+        prove cover.covers_sifted(range, test)
+        prove cover.is_or_beats(rival)
+      }
+    }
+  }
+}
+
+proof fn gap_is_inside(rival: Range, part: Stretch, test: BitTest) {
+  require part.high <= max_word(rival.width), test.passes(part.low), test.passes(part.high)
+  require every word: u64 {
+    if part.holds(word) and test.passes(word) { rival.holds(word) }
+  }
+
+  require not rival.covers(Range.of_part(rival.width, part))
+  claim rival.has_words and part.low <= rival.last < rival.first <= part.high
+  claim not test.passes(rival.last +% 1) and rival.first - rival.last - 1 <= test.longest_gap()
+
+  prove rival.holds(part.low) and rival.holds(part.high)
+  prove part.low <= rival.last < rival.first <= part.high
+  prove test.next(rival.last +% 1) is some(found) and rival.holds(found)
+}
+
+// From the least word of a width that matches to the greatest.
+spec fn all_matches(width: Width, test: BitTest) -> Range {
+  opaque
+
+  require test.mask <= max_word(width)
+  claim result.width == width and result.has_words
+  claim result.first == test.pattern and result.last == test.pattern + max_word(width) - test.mask
+  claim every word: u64 {
+    if word <= max_word(width) and word & test.mask == test.pattern {
+      result.first <= word <= result.last
+    }
+  } by {
+    free_bits_add_up(word, test.mask, width)
+  }
+
+  proof free_bits_add_up(test.pattern, test.mask, width)
+
+  Range(width, test.pattern, u64(test.pattern + max_word(width) - test.mask))
+}
+
+proof fn free_bits_add_up(word: u64, mask: u64, width: Width) {
+  claim word & mask <= word and word & mask <= mask
+  claim if word <= max_word(width) and mask <= max_word(width) {
+    word - (word & mask) <= max_word(width) - mask
+  }
+
+  prove word + mask == (word & mask) + (word | mask) by bits
+
+  if word <= max_word(width) and mask <= max_word(width) {
+    results_share_a_half(:bit_or, word, mask, word, mask, width)
+  }
+}
