@@ -3,7 +3,7 @@
 // The operations' own claims share a few definitions, such as `allows` and `holds_number`. These
 // laws are stated without them, in terms of the public methods and the language's own integers.
 
-import ./wordrange { Outcome, Range, Reading }
+import ./wordrange { Outcome, Range, Reading, combining_ignores_order, neutral_word_keeps_range }
 
 // A checker can use `==` to see that a loop's range has settled.
 pub proof fn same_words_are_equal(a: Range, b: Range) {
@@ -94,6 +94,10 @@ pub proof fn empty_operand_gives_nothing(a: Range, b: Range, reading: Reading) {
       and a.divide(b, reading) == nothing
       and a.remainder(b, reading) == nothing
   }
+
+  claim if a.width == b.width {
+    a.bit_and(b) == nothing and a.bit_or(b) == nothing and a.bit_xor(b) == nothing
+  }
 }
 
 // A caller that doesn't know whether a value is signed may pass either reading to these.
@@ -106,5 +110,57 @@ pub proof fn reading_only_decides_overflow(a: Range, b: Range, count: Range) {
   claim a.shift_left(count, :signed).range == a.shift_left(count, :unsigned).range
   claim every width in 1..=a.width {
     a.truncate(width, :signed).range == a.truncate(width, :unsigned).range
+  }
+}
+
+pub proof fn bitwise_operations_ignore_order(a: Range, b: Range) {
+  require a.width == b.width
+  claim a.bit_and(b) == b.bit_and(a)
+  claim a.bit_or(b) == b.bit_or(a)
+  claim a.bit_xor(b) == b.bit_xor(a)
+
+  combining_ignores_order(a, :bit_and, b)
+  combining_ignores_order(a, :bit_or, b)
+  combining_ignores_order(a, :bit_xor, b)
+}
+
+pub proof fn neutral_masks_change_nothing(a: Range) {
+  spec (zero, all_ones) = (Range.constant(a.width, 0), Range.constant(a.width, -1))
+  claim a.bit_and(all_ones).range == a
+  claim a.bit_or(zero).range == a
+  claim a.bit_xor(zero).range == a
+
+  neutral_word_keeps_range(a, :bit_and, all_ones)
+  neutral_word_keeps_range(a, :bit_or, zero)
+  neutral_word_keeps_range(a, :bit_xor, zero)
+}
+
+// A checker that clears `table[x & y]` on the package's word lets no index out of the table.
+pub proof fn masked_index_is_in_bounds(a: Range, b: Range, x: u64, y: u64) {
+  require a.width == b.width, a.has(x), b.has(y)
+  claim a.bit_and(b).range.bounds(:unsigned) is some(bounds) and x & y <= bounds.high
+}
+
+// A compiler that drops a mask which only clears known zeros, or only sets known ones, doesn't
+// change a value.
+pub proof fn dropped_mask_did_nothing(a: Range, x: u64, mask: u64) {
+  require a.has(x)
+  claim a.known_bits() is some(known)
+    and x & (mask | ~known.zeros) == x
+    and x | (mask & known.ones) == x
+
+  if a.known_bits() is some(known) {
+    prove known.zeros & known.zeros == known.zeros and known.ones & known.ones == known.ones
+    prove x & known.zeros == 0 and x & known.ones == known.ones
+  }
+}
+
+// Whichever way a word really goes at a bit test, that branch is kept, and has the word.
+pub proof fn branch_of_bit_test_is_kept(a: Range, x: u32, mask: u32, pattern: u32) {
+  require a.width == 32, a.has(x)
+  claim if x & mask == pattern {
+    a.assume_masked(mask, :equal, pattern) is some(left) and left.has(x)
+  } else {
+    a.assume_masked(mask, :not_equal, pattern) is some(left) and left.has(x)
   }
 }

@@ -196,3 +196,43 @@ proof fn span_holds_between(
   prove span.holds(number) and word_of(number, width) == word
   prove Range.of_interval(width, span).holds_wrapped(number)
 }
+
+internal proof fn combining_ignores_order(a: Range, operation: BitOperation, b: Range) {
+  require a.width == b.width
+  claim a.combined(b, operation) == b.combined(a, operation)
+
+  stretches_ignore_order(a.combined(b, operation), a, operation, b)
+  stretches_ignore_order(b.combined(a, operation), b, operation, a)
+}
+
+proof fn stretches_ignore_order(cover: Range, a: Range, operation: BitOperation, b: Range) {
+  require a.width == b.width, cover.holds_stretches(a, operation, b)
+  claim cover.holds_stretches(b, operation, a)
+
+  prove every x: u64, y: u64, u: u64, v: u64, word: u64 {
+    if b.has_in_one_part(x, u)
+        and a.has_in_one_part(y, v)
+        and operation.of(x, y) <= word <= operation.of(u, v) {
+      cover.holds(word)
+    }
+  } by {
+    prove operation.of(y, x) <= word <= operation.of(v, u)
+  }
+}
+
+internal proof fn neutral_word_keeps_range(a: Range, operation: BitOperation, b: Range) {
+  require b == Range.constant(a.width, if operation is :bit_and { -1 } else { 0 })
+  claim a.combined(b, operation) == a
+
+  spec neutral: u64 = if operation is :bit_and { max_word(a.width) } else { 0 }
+  prove every y: u64 { b.holds(y) == (y == neutral) }
+  prove every x: u64 {
+    if a.holds(x) { operation.of(x, neutral) == x }
+  } by {
+    masks_fit(x, a.width)
+  }
+
+  prove a.holds_stretches(a, operation, b)
+  prove b.holds(neutral)
+  subset_is_no_longer(a, a.combined(b, operation))
+}
