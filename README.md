@@ -36,6 +36,7 @@ demo/main.stet works through a small C function, and finds which run-time checks
 | Settle a loop | `widen(newer)` joins the two, and moves each end that changed out to the next seam. |
 | Combine facts | `meet(other)` gives the shortest range that has the words that are in both. |
 | Follow a branch | `assume(comparison, other, reading)` gives both sides narrowed, or none if the comparison can't hold. It's `:equal`, `:not_equal`, `:less`, `:less_or_equal`, `:greater` or `:greater_or_equal`, and `negated()` gives the one for the else branch. |
+| Work with bits | `bit_and`, `bit_or`, `bit_xor(other)` and `bit_not()`. `assume_masked(mask, equality, pattern)` follows a bit test, and `known_bits()` gives the bits that never change. See "Working with bits". |
 
 A reading is `:signed` or `:unsigned`. Each operation below takes one, and returns an `Outcome` with the `range` of results, which includes those that wrapped, and the flags `may_overflow` and `may_be_undefined`.
 
@@ -51,9 +52,9 @@ A reading is `:signed` or `:unsigned`. Each operation below takes one, and retur
 - Division rounds toward 0. A zero divisor adds no word to the range, so if your machine gives it a result, join that in when `may_be_undefined` is set.
 - A shift's count is a range of any width, read as unsigned. One that's too large is taken as every count from 0 to the width, which covers machines that mask it and those that shift every bit out.
 - If an operand is empty, so is the result, and no flag is set.
-- Mixing widths is a caller's mistake, and panics. So does a width outside 1 to 64, making a range from words that don't fit or from `low` above `high`, truncating to a wider width or extending to a narrower one. But `==` never panics: ranges of different widths are just unequal.
+- Mixing widths is a caller's mistake, and panics. So does a width outside 1 to 64, making a range from words that don't fit or from `low` above `high`, testing with a mask or a pattern that doesn't fit, truncating to a wider width or extending to a narrower one. Each panics even if a range is empty. But `==` never panics: ranges of different widths are just unequal.
 
-An operation takes about 10 to 100 ns on 64-bit ranges, however long they are (bench/main.stet).
+An operation takes about 10 to 100 ns on 64-bit ranges, however long they are and whatever the mask (bench/main.stet). Division, and, or and xor take up to 200 ns when both ranges cross both seams.
 
 ## Working through a loop
 With `join`, the range at a loop's head can grow by one word in each round. `head.widen(newer)` jumps ahead to a seam instead, and takes no reading. The seams are just before word 0 and just before the least signed number's word, so they cut the circle into halves: 0 to 127 and 128 to 255, for bytes.
@@ -87,28 +88,70 @@ fn main() {
 
 Only rely on the last round's ranges and flags, since earlier rounds haven't seen every value. If a loop changes several variables, widen each of them, and go on until a round changes none. Each changes at most four times.
 
+## Working with bits
+None of these calls takes a reading.
+
+**`bit_and`, `bit_or`, `bit_xor` and `bit_not`** return an `Outcome`, and never set either flag. An empty operand gives the empty range.
+- `bit_not` gives exactly the complements of a range's words.
+- The other three cut each operand at both seams into parts. Each pair of parts, one from each operand, has a least and a greatest word that can really come out. The result is the shortest range that covers all of those stretches, and a tie goes to the lower first word. So the bytes `[250, 5]` and 254 give `[250, 4]`.
+- Constants give a constant, and the order of the operands doesn't matter. And with all ones leaves a range as it was, as does or with 0, or xor with 0.
+
+**`x.assume_masked(mask, :equal, pattern)`** assumes `(x & mask) == pattern`, and `:not_equal` follows the other side of the branch. The mask and the pattern are plain words.
+- It gives none if no word of `x` passes.
+- Otherwise it gives the shortest range that has every word that passes. If that's no shorter than `x`, it gives `x`, and other ties go to the lower first word. As with `assume`, a shorter range may have words that `x` didn't.
+- A pattern with a bit outside the mask is no mistake: no word is equal to it once masked.
+
+**`known_bits()`** gives a `KnownBits`, or none for an empty range. Its `zeros` are the bits that are 0 in every word, and its `ones` are those that are 1 in every word. Neither has a bit beyond the width. For the bytes `[48, 57]`, they're 192 and 48.
+
+This is a decoder of two-byte UTF-8, which works out `((c & 31) << 6) | (d & 63)`. No step of it sets a flag.
+
+```stet
+import local/wordrange { Range }
+
+fn main() {
+  c = Range(8, 194, 255).assume_masked(224, :equal, 192) else return
+  d = Range.full(8).assume_masked(192, :equal, 128) else return
+  Console.print("{c}")  // [194, 223]
+  Console.print("{d}")  // [128, 191]
+
+  (wide_c, wide_d) = (c.extend(32, :unsigned), d.extend(32, :unsigned))
+  high = wide_c.range.bit_and(Range.constant(32, 31))
+  low = wide_d.range.bit_and(Range.constant(32, 63))
+  shifted = high.range.shift_left(Range.constant(32, 6), :unsigned)
+  code = shifted.range.bit_or(low.range)
+  Console.print("{code.range}")  // [128, 2047]
+
+  steps = [wide_c, wide_d, high, low, shifted, code]
+  Console.print("{steps.any(step => step.may_overflow or step.may_be_undefined)}")  // false
+}
+```
+
 ## What's proved
 These hold for every width, every range and both readings.
 
 **Nothing is left out.**
-- No operation leaves out a word that the real operation could produce. `join`, `join_all`, `widen` and `meet` lose no word that they should keep, and `assume` loses no pair of words for which the comparison holds.
+- No operation leaves out a word that the real operation could produce. `join`, `join_all`, `widen` and `meet` lose no word that they should keep, and `assume` loses no pair of words for which the comparison holds. `assume_masked` loses no word that passes its test.
 - Nothing panics, apart from the caller's mistakes above.
 
 **These answers are exact.**
 - A flag is set if some words of the operands really overflow or are undefined, and never otherwise.
-- `assume` gives none if the comparison can't hold, and never otherwise.
+- `assume` gives none if the comparison can't hold, and never otherwise. `assume_masked` gives none if no word passes, and never otherwise.
+- `known_bits` gives just the bits within the width that all of a range's words share, and gives none only for an empty range.
+- `bit_and`, `bit_or` and `bit_xor` give just the range that their rule above calls for, in either order. And with all ones, or with 0 and xor with 0 change nothing. No bitwise operation sets a flag.
 - `size` is the number of words that a range holds, and `==` compares the words of two ranges of one width. `has`, `covers`, `is_empty`, `is_full`, `ends`, `only_word`, `bounds` and `pieces` are exact too, as are the ways to make a range.
 - `pieces` gives each number once, with the lower piece first, and only cuts a range that holds both the least and the greatest number. At least one number lies between two pieces, so the full range is one piece.
 - `widen` gives just the words that its rules above call for. It gives the old range if that covers the newer one, and never otherwise.
 
 **These give the shortest range that there could be.**
-- `add`, `subtract`, `negate` and `truncate`, whose ranges have only words that can really come out.
+- `add`, `subtract`, `negate`, `truncate` and `bit_not`, whose ranges have only words that can really come out.
 - `join`, `join_all`, `meet` and `extend`, with a tie going to the lower first word. The order of `join`'s two ranges doesn't matter.
 - `divide` by a constant, and `shift_right` by a constant that's under the width, with the same rule for ties.
 - `assume`, on both sides. A side that can't be made shorter is left unchanged.
+- `assume_masked`, with a tie going to the old range, and then to the lower first word.
 
 **The rest can be longer than the shortest, but only so much.** These limit a range's `size`, and don't say that it lies inside the interval that it's compared with. It may not: the bytes 0 to 1 times 200 give `[200, 0]`, which is shorter than 0 to 200, but whose unsigned `bounds` are 0 to 255.
 - A product, a quotient or a shift is no longer than the plain interval from its least exact result to its greatest. A count that's too large is taken as every count from 0 to the width.
+- An and, an or or an xor is no longer than the plain interval from its least real result to its greatest, under either reading. So constants give a constant.
 - A left shift by counts from n up, all under the width, lacks at least 2^n - 1 words.
 - A remainder is no longer than the interval that spans 0 and the dividends, cut down to the numbers that are nearer to 0 than the farthest divisor.
 - If every pair of operands has the same quotient, a remainder is no longer than the interval from its least result to its greatest. So constants give a constant.
@@ -118,7 +161,7 @@ These hold for every width, every range and both readings.
 
 **`join_all` keeps up with a long list.** It takes at most 1,000 steps for each range, and 1,000 more, as Stet counts them.
 
-The proofs take what the real operations do from the definitions at the end of words.stet and wordrange.stet, `may_shift_by` in shifts.stet and `Comparison.holds` in comparisons.stet. proved.stet restates a few of the rules in terms of the language's own integers.
+The proofs take what the real operations do from the definitions at the end of words.stet and wordrange.stet, `may_shift_by` in shifts.stet, `Comparison.holds` in comparisons.stet, `BitOperation.of` in stretch.stet and `Equality.holds` in masks.stet. The rule for and, or and xor is defined at the end of bitwise.stet. proved.stet restates a few of the rules in terms of the language's own integers.
 
 ## What's only tested
 - Each of the caller's mistakes panics. That's checked at run time, unless the compiler proves that a call can't make the mistake.
