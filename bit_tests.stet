@@ -9,9 +9,7 @@ part of wordrange
 pub fn Range.assume_masked(self, mask: u64, equality: Equality, pattern: u64) -> Range? {
   require mask <= max_word(@width) and pattern <= max_word(@width)
   claim (result is none)
-      == every word: u64 { not (@holds(word) and equality.holds(word & mask, pattern)) } by {
-    masking_twice_changes_nothing(mask)
-  }
+    == every word: u64 { not (@holds(word) and equality.holds(word & mask, pattern)) }
 
   claim if result is some(left) {
     left.keeps_passing(self, mask, equality, pattern) and left.narrows(self)
@@ -24,7 +22,6 @@ pub fn Range.assume_masked(self, mask: u64, equality: Equality, pattern: u64) ->
   }
 
   if @is_empty() { return none }
-  prove @holds(@first)
   if pattern & mask != pattern {
     return if equality is :equal { none } else { self }
   }
@@ -46,11 +43,7 @@ fn Range.sifted(self, test: BitTest) -> Range {
     other_gaps_are_no_better(result, rival, self, test)
   }
 
-  claim result.is_empty() == every word: u64 { not (@holds(word) and test.passes(word)) } by {
-    prove if Range.empty(@width).keeps_passing(self, test.mask, test.equality, test.pattern) {
-      result.is_empty()
-    }
-  }
+  claim result.is_empty() == every word: u64 { not (@holds(word) and test.passes(word)) }
 
   [from_first, from_zero] = @stretches()
   [a, b] = test.sift(from_first)
@@ -58,10 +51,6 @@ fn Range.sifted(self, test: BitTest) -> Range {
   ranges = arrays.map([a, b, c, d], part => Range.of_part(@width, part))
   prove every at in 0..4 {
     ranges[at] == Range.of_part(@width, test.sift(@stretches()[at / 2])[at % 2])
-  }
-
-  prove every cover: Range {
-    if cover.covers_sifted(self, test) { cover.covers_each(ranges) }
   }
 
   Range.join_all(@width, ranges)

@@ -63,9 +63,7 @@ pub spec fn BitTest.ends_pass(self, part: Stretch?, stretch: Stretch?) -> Bool {
 
 // From the least word of a stretch that passes to the greatest, or none if no word does.
 fn BitTest.trim(self, stretch: Stretch) -> Stretch? {
-  claim @ends_pass(result, stretch) by {
-    if result is some(trimmed) { complement_passes_flipped(self, trimmed.high) }
-  }
+  claim @ends_pass(result, stretch)
 
   claim every word: u64 {
     if stretch.holds(word) and @passes(word) { part_holds(result, word) }
@@ -85,7 +83,6 @@ fn BitTest.cut_at_first_run(self, stretch: Stretch) -> [Stretch?; 2] {
   start = next_match(stretch.low, @mask, @pattern) else return [stretch, none]
   if start > stretch.high { return [stretch, none] }
   end = start | bits_below(@mask)
-  prove @passes(start - 1)
   proof run_of_matches(start, @mask)
   [Stretch { ..stretch, high: start - 1 }, Stretch { ..stretch, low: end + 1 }]
 }
@@ -100,7 +97,6 @@ pub fn BitTest.next(self, start: u64) -> u64? {
     if start <= word and @passes(word) { result is some(found) and found <= word }
   }
 
-  proof run_of_matches(start, @mask)
   match @equality {
     :equal => next_match(start, @mask, @pattern)
     :not_equal if start & @mask != @pattern => start

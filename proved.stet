@@ -119,9 +119,10 @@ pub proof fn bitwise_operations_ignore_order(a: Range, b: Range) {
   claim a.bit_or(b) == b.bit_or(a)
   claim a.bit_xor(b) == b.bit_xor(a)
 
+  // Either order gives the same stretches, and they have just one best cover.
   combining_ignores_order(a, :bit_and, b)
-  combining_ignores_order(a, :bit_or, b)
-  combining_ignores_order(a, :bit_xor, b)
+  combining_ignores_order(a, :bit_or, b)   // The same goes for or.
+  combining_ignores_order(a, :bit_xor, b)  // And for xor.
 }
 
 pub proof fn neutral_masks_change_nothing(a: Range) {
@@ -130,9 +131,10 @@ pub proof fn neutral_masks_change_nothing(a: Range) {
   claim a.bit_or(zero).range == a
   claim a.bit_xor(zero).range == a
 
+  // Each part is its own stretch of results, so the range is their best cover.
   neutral_word_keeps_range(a, :bit_and, all_ones)
-  neutral_word_keeps_range(a, :bit_or, zero)
-  neutral_word_keeps_range(a, :bit_xor, zero)
+  neutral_word_keeps_range(a, :bit_or, zero)   // The same goes for or.
+  neutral_word_keeps_range(a, :bit_xor, zero)  // And for xor.
 }
 
 // A checker that clears `table[x & y]` on the package's word lets no index out of the table.

@@ -157,8 +157,4 @@ proof fn partner_gives_xor(a: Stretch, b: Stretch, end: u64, word: u64) {
   claim if (a.holds(end) and b.holds(partner)) or (a.holds(partner) and b.holds(end)) {
     BitOperation.bit_xor.can_give(a, b, word)
   }
-
-  prove end ^ partner == word and partner ^ end == word by bits
-  pair_gives(:bit_xor, a, b, end, partner)
-  pair_gives(:bit_xor, a, b, partner, end)
 }

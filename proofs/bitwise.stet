@@ -23,7 +23,6 @@ proof fn shared_bits_are_known(range: Range, mask: u64, pattern: u64) {
 
   masks_fit(mask, range.width)
   if range.has_words {
-    prove range.holds(range.first)
     if range.wraps() {
       prove range.holds(u64(0)) and range.holds(max_word(range.width))
     } else {
@@ -33,6 +32,7 @@ proof fn shared_bits_are_known(range: Range, mask: u64, pattern: u64) {
         prove every word: u64 {
           if range.holds(word) { word & mask == range.first & mask }
         } by {
+          // The words between two ends share the bits above the highest one where those differ.
           only_varying_bits_vary(stretch, varying, word, mask)
         }
       } else {
@@ -57,8 +57,6 @@ proof fn results_share_a_half(
   claim share_a_half(operation.of(x, y), operation.of(u, v), width)
 
   spec all_ones = max_word(width)
-  prove smears_to(all_ones, all_ones) by bits
-  prove all_ones >> 1 == (1 << (width - 1)) - 1
   top_bits_combine(x, y, all_ones)
   top_bits_combine(u, v, all_ones)
 }
@@ -194,7 +192,6 @@ proof fn span_holds_between(
 
   spec number = read_word(word, width, reading)
   prove span.holds(number) and word_of(number, width) == word
-  prove Range.of_interval(width, span).holds_wrapped(number)
 }
 
 internal proof fn combining_ignores_order(a: Range, operation: BitOperation, b: Range) {

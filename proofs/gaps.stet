@@ -2,10 +2,6 @@
 
 part of wordrange
 
-proof fn masking_twice_changes_nothing(mask: u64) {
-  claim every word: u64 { (word & mask) & mask == word & mask } by bits
-}
-
 spec fn Range.covers_sifted(self, range: Range, test: BitTest) -> Bool {
   require range.has_words
 
@@ -55,8 +51,6 @@ proof fn gap_is_inside(rival: Range, part: Stretch, test: BitTest) {
   claim rival.has_words and part.low <= rival.last < rival.first <= part.high
   claim not test.passes(rival.last +% 1) and rival.first - rival.last - 1 <= test.longest_gap()
 
-  prove rival.holds(part.low) and rival.holds(part.high)
-  prove part.low <= rival.last < rival.first <= part.high
   prove test.next(rival.last +% 1) is some(found) and rival.holds(found)
 }
 
@@ -84,11 +78,5 @@ proof fn free_bits_add_up(word: u64, mask: u64, width: Width) {
   claim word & mask <= word and word & mask <= mask
   claim if word <= max_word(width) and mask <= max_word(width) {
     word - (word & mask) <= max_word(width) - mask
-  }
-
-  prove word + mask == (word & mask) + (word | mask) by bits
-
-  if word <= max_word(width) and mask <= max_word(width) {
-    results_share_a_half(:bit_or, word, mask, word, mask, width)
   }
 }

@@ -4,9 +4,6 @@ part of masks
 
 proof fn complement_passes_flipped(test: BitTest, word: u64) {
   claim test.flipped().passes(~word) == test.passes(word)
-
-  prove (~word & test.mask == test.pattern ^ test.mask)
-    == (word & test.mask == test.pattern) by bits
 }
 
 // Words are alike once masked, until counting up carries into the mask's lowest bit.
