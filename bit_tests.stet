@@ -48,7 +48,12 @@ fn Range.sifted(self, test: BitTest) -> Range {
   [from_first, from_zero] = @stretches()
   [a, b] = test.sift(from_first)
   [c, d] = test.sift(from_zero)
-  ranges = arrays.map([a, b, c, d], part => Range.of_part(@width, part))
+  ranges = [
+    Range.of_part(@width, a),
+    Range.of_part(@width, b),
+    Range.of_part(@width, c),
+    Range.of_part(@width, d),
+  ]
   prove every at in 0..4 {
     ranges[at] == Range.of_part(@width, test.sift(@stretches()[at / 2])[at % 2])
   }

@@ -11,7 +11,6 @@ part proofs/bitwise, proofs/covers, proofs/gaps, proofs/sources, proofs/spans
 
 must not panic
 
-import arrays
 import cost
 import ./interval
 import ./lemmas {
