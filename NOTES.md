@@ -1,12 +1,15 @@
 # Notes
 
+## Open question
+**What should `abs` give for a range that has the least signed number?** The ticket says that the result is never negative and sets no flag. But it also asks for the machine's operation, where negating the byte -128 overflows and gives -128 again. Leaving that out would break rules 1 and 2, and let a checker drop an index test that's needed. So for just those ranges, the result has that word and `may_overflow` is set: the full range of bytes gives `[0, 128]`. Is that what the owner wants? A result that's never negative would take another real operation, such as one that saturates or traps.
+
 ## Rules that must always hold
 1. No operation leaves out a word that the real operation could produce.
 2. Overflow is called impossible when it is, and only then. So is a zero divisor, or a shift that's too far.
 3. Joining two ranges gives the shortest stretch that covers both. A tie goes to the one whose first word is lower, so the order of the two never matters.
 4. Assuming a comparison never loses a pair of words for which it holds. It makes each side as short as it can be, and gives none if there's no such pair.
 5. The bounds of a range, signed or unsigned, are the least and greatest values that it holds.
-6. `add`, `subtract`, `negate`, `truncate`, `extend`, `bit_not`, `meet` and `join_all` give the shortest range that there could be. Other results stay within the lengths that README.md gives.
+6. `add`, `subtract`, `negate`, `abs`, `truncate`, `extend`, `bit_not`, `meet` and `join_all` give the shortest range that there could be. Other results stay within the lengths that README.md gives.
 7. A caller's mistake, such as adding ranges of different widths or testing with a mask or a pattern that doesn't fit the width, panics, even if a range is empty.
 8. Widening leaves out no word of either range. It gives the old range exactly when that covers the new one.
 9. A range that's widened again and again, by any ranges at all, changes at most four times, or three if it didn't start empty, at every width.
@@ -15,6 +18,9 @@
 12. A bitwise result is never longer than the plain interval from its least real result to its greatest, under either reading.
 13. Assuming a bit test loses no word that passes it, and gives none only when no word does. It gives the shortest range that has those words. A tie goes to the old range, and then to the lower first word.
 14. The known bits of a range are exactly those that are the same in all of its words, and none is beyond the width.
+15. The absolute value of a range with no negative number is that range.
+16. A range and its negation have the same absolute value.
+17. Unless a range has the least signed number, its absolute value lies within 0 to the greatest signed number, and sets no flag.
 
 ## Other rules
 - A range prints as its first and last words, unsigned, as in `[250, 5]`, or as `empty`. The full range always starts at 0.
