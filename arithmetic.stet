@@ -1,5 +1,6 @@
 // Adding, subtracting and multiplying. These give the same words under both readings, so the
-// reading only decides what counts as overflow.
+// reading only decides what counts as overflow. The absolute value is here too, and is always
+// signed.
 
 part of wordrange
 
@@ -84,6 +85,22 @@ pub fn Range.negate(self, reading: Reading) -> Outcome {
 
   zero = Range(@width, 0, 0)
   zero.subtract(self, reading)
+}
+
+// The absolute values of its signed numbers. As on a machine, the least signed number overflows and
+// wraps to itself, so the result has a negative number if may_overflow is set, and only then.
+pub fn Range.abs(self) -> Outcome {
+  if @is_empty() { return Outcome.empty(@width) }
+
+  // An absolute value is a word's distance around the circle from 0. That only turns at 0 and at
+  // the word opposite, so an extreme that's at neither of those is at one of the range's ends.
+  opposite = wrap(least_number(@width, :signed), @width)
+  at_first = u64(read_word(@first, @width, :signed).abs())
+  at_last = u64(read_word(@last, @width, :signed).abs())
+  may_overflow = @has(opposite)
+  nearest = if @has(0) { 0 } else { min(at_first, at_last) }
+  farthest = if may_overflow { opposite } else { max(at_first, at_last) }
+  Outcome { range: Range(@width, nearest, farthest), may_overflow }
 }
 
 pub fn Range.multiply(self, other: Range, reading: Reading) -> Outcome {

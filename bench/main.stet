@@ -35,6 +35,7 @@ fn main() {
   time("join", ranges, (a, b) => a.join(b))
   time("widen", ranges, (a, b) => a.widen(b))
   time("add", ranges, (a, b) => a.add(b, :signed).range)
+  time("abs", ranges, (_, b) => b.abs().range)
   time("multiply", ranges, (a, b) => a.multiply(b, :signed).range)
   time("divide", ranges, (a, b) => a.divide(b, :signed).range)
   time("shift_left", ranges, (_, b) => b.shift_left(counts, :signed).range)

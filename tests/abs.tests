@@ -1,0 +1,88 @@
+import wordrange { Outcome, Range, Width }
+import ./model {
+  Run, all_ranges, best_outcome, each_sample_pair, each_short_pair, expect_allowed, wide_outcome,
+}
+
+fn run_abs(number: i128, width: Width) -> Run {
+  Run.of(if number < 0 { -number } else { number }, width, :signed)
+}
+
+fn expect_unflagged(outcome: Outcome, printed: Str) {
+  expect "{outcome.range}" == printed
+  expect not outcome.may_overflow and not outcome.may_be_undefined
+}
+
+test "the absolute value of a range around 0 reaches as far as its farther end" {
+  expect_unflagged(Range.of_numbers(8, -6, 5).abs(), "[0, 6]")
+  expect_unflagged(Range.of_numbers(8, -3, 100).abs(), "[0, 100]")
+  expect_unflagged(Range.of_numbers(8, -100, 3).abs(), "[0, 100]")
+  expect_unflagged(Range.of_numbers(8, -127, 127).abs(), "[0, 127]")
+}
+
+test "negative numbers are negated" {
+  expect_unflagged(Range.of_numbers(8, -20, -10).abs(), "[10, 20]")
+  expect_unflagged(Range.constant(8, -1).abs(), "[1, 1]")
+  expect_unflagged(Range.constant(8, -127).abs(), "[127, 127]")
+}
+
+test "a range with no negative number is its own absolute value" {
+  expect_unflagged(Range.of_numbers(8, 3, 100).abs(), "[3, 100]")
+  expect_unflagged(Range.constant(8, 0).abs(), "[0, 0]")
+  expect_unflagged(Range.empty(8).abs(), "empty")
+}
+
+test "absolute values at 64 bits and at 2" {
+  expect_unflagged(Range.of_numbers(64, -9223372036854775807, -5).abs(), "[5, 9223372036854775807]")
+  expect_unflagged(Range.of_numbers(2, -1, 1).abs(), "[0, 1]")
+}
+
+test "the distance between two pixels fits in a byte" {
+  pixel = Range(32, 0, 255)
+  difference = pixel.subtract(pixel, :signed)
+  expect difference == Outcome { range: Range.of_numbers(32, -255, 255) }
+
+  distance = difference.range.abs()
+  expect_unflagged(distance, "[0, 255]")
+  expect_unflagged(distance.range.truncate(8, :unsigned), "[0, 255]")
+}
+
+test "abs(h) % 16 is inside a table of 16" {
+  magnitude = Range.of_numbers(32, -1000, 1000).abs()
+  expect_unflagged(magnitude, "[0, 1000]")
+  expect_unflagged(magnitude.range.remainder(Range.constant(32, 16), :signed), "[0, 15]")
+}
+
+test "the least signed number overflows and stays as it is, at any width" {
+  width = each(1..=64)
+  half = u64(1) << (width - 1)
+  least = Range(width, half, half)
+  expect least.abs() == Outcome { range: least, may_overflow: true }
+  expect Range.full(width).abs() == Outcome { range: Range(width, 0, half), may_overflow: true }
+}
+
+test "if h can be anything, abs(h) % 10 can be negative, though abs(h) % 16 can't" {
+  magnitude = Range.full(32).abs().range
+  expect magnitude.remainder(Range.constant(32, 10), :signed).range == Range.of_numbers(32, -8, 9)
+  expect magnitude.remainder(Range.constant(32, 16), :signed).range == Range(32, 0, 15)
+}
+
+test "absolute values of small ranges are the best that there could be" {
+  width = each(1..=4)
+  all = all_ranges(width)
+  for a in all {
+    expect a.range.abs() == best_outcome(all, a.numbers(:signed).map(x => run_abs(x, width)))
+  }
+}
+
+test "absolute values of short ranges of wide words are the best too" {
+  each_short_pair((width, a, _) => {
+    expect a.range.abs() == wide_outcome(width, a.numbers(:signed).map(x => run_abs(x, width)))
+  })
+}
+
+test "no absolute value is left out, and negating first changes nothing, at any width" {
+  each_sample_pair((width, a, _) => {
+    expect_allowed(a.range.abs(), run_abs(a.number(:signed), width))
+    expect a.range.negate(:signed).range.abs() == a.range.abs()
+  })
+}
