@@ -90,6 +90,22 @@ pub fn Range.negate(self, reading: Reading) -> Outcome {
 // The absolute values of its signed numbers. As on a machine, the least signed number overflows and
 // wraps to itself, so the result has a negative number if may_overflow is set, and only then.
 pub fn Range.abs(self) -> Outcome {
+  claim result.range.width == @width and not result.may_be_undefined
+  claim every x: i128 {
+    if @holds_number(x, :signed) { result.allows(max(x, -x), :signed) }
+  }
+
+  // It has no word to spare.
+  claim every word: u64 {
+    if result.range.holds(word) {
+      @holds_number(word, :signed) or @holds_number(-i128(word), :signed)
+    }
+  }
+
+  claim result.may_overflow != every x: i128 {
+    if @holds_number(x, :signed) { fits(max(x, -x), @width, :signed) }
+  }
+
   if @is_empty() { return Outcome.empty(@width) }
 
   // An absolute value is a word's distance around the circle from 0. That only turns at 0 and at
