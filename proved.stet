@@ -3,7 +3,9 @@
 // The operations' own claims share a few definitions, such as `allows` and `holds_number`. These
 // laws are stated without them, in terms of the public methods and the language's own integers.
 
-import ./wordrange { Outcome, Range, Reading, combining_ignores_order, neutral_word_keeps_range }
+import ./wordrange {
+  Outcome, Range, Reading, combining_ignores_order, negation_swaps_ends, neutral_word_keeps_range,
+}
 
 // A checker can use `==` to see that a loop's range has settled.
 pub proof fn same_words_are_equal(a: Range, b: Range) {
@@ -87,6 +89,7 @@ pub proof fn empty_operand_gives_nothing(a: Range, b: Range, reading: Reading) {
 
   spec nothing = Outcome { range: Range.empty(a.width) }
   claim a.shift_left(b, reading) == nothing and a.shift_right(b, reading) == nothing
+  claim if a.is_empty() { a.abs() == nothing }
   claim if a.width == b.width {
     a.add(b, reading) == nothing
       and a.subtract(b, reading) == nothing
@@ -165,4 +168,33 @@ pub proof fn branch_of_bit_test_is_kept(a: Range, x: u32, mask: u32, pattern: u3
   } else {
     a.assume_masked(mask, :not_equal, pattern) is some(left) and left.has(x)
   }
+}
+
+pub proof fn abs_keeps_range_with_no_negatives(a: Range) {
+  claim if a.bounds(:signed) is some(bounds) and bounds.low >= 0 { a.abs() == Outcome { range: a } }
+}
+
+pub proof fn abs_ignores_negation(a: Range, reading: Reading) {
+  claim a.negate(reading).range.abs() == a.abs()
+
+  negation_swaps_ends(a, reading)
+}
+
+// So a checker may drop its test for a negative index just when the flag isn't set.
+pub proof fn only_least_number_makes_abs_negative(a: Range) {
+  claim a.abs().may_overflow == a.has(u64(1) << (a.width - 1))
+  claim if a.abs().range.bounds(:signed) is some(bounds) {
+    (bounds.low < 0) == a.abs().may_overflow
+  }
+}
+
+// Whatever the machine really gives is in the range, and is flagged if it's negative.
+pub proof fn wrapped_abs_is_kept(a: Range, x: i32) {
+  require a.width == 32, a.has(u32.wrap(x))
+
+  spec real = if x < 0 { i32(0) -% x } else { x }
+  claim a.abs().range.has(u32.wrap(real))
+  claim a.abs().may_overflow or real >= 0
+
+  prove a.holds_number(x, :signed)
 }

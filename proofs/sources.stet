@@ -46,6 +46,18 @@ proof fn differences_leave_no_gap(rival: Range, a: Range, b: Range, reading: Rea
   }
 }
 
+internal proof fn negation_swaps_ends(range: Range, reading: Reading) {
+  spec negated = range.negate(reading).range
+  claim negated.has_words == range.has_words
+  claim if range.has_words {
+    negated == Range(
+      range.width,
+      wrap(-i128(range.last), range.width),
+      wrap(-i128(range.first), range.width),
+    )
+  }
+}
+
 proof fn truncations_leave_no_gap(rival: Range, range: Range, reading: Reading) {
   require rival.width <= range.width, range.has_words, rival.holds_truncations(range, reading)
   claim every word: u64 {
