@@ -36,6 +36,7 @@ demo/main.stet works through a small C function, and finds which run-time checks
 | Settle a loop | `widen(newer)` joins the two, and moves each end that changed out to the next seam. |
 | Combine facts | `meet(other)` gives the shortest range that has the words that are in both. |
 | Follow a branch | `assume(comparison, other, reading)` gives both sides narrowed, or none if the comparison can't hold. It's `:equal`, `:not_equal`, `:less`, `:less_or_equal`, `:greater` or `:greater_or_equal`, and `negated()` gives the one for the else branch. |
+| Take an absolute value | `abs()` always reads the range as signed. See "Absolute values". |
 | Work with bits | `bit_and`, `bit_or`, `bit_xor(other)` and `bit_not()`. `assume_masked(mask, equality, pattern)` follows a bit test, and `known_bits()` gives the bits that never change. See "Working with bits". |
 
 A reading is `:signed` or `:unsigned`. Each operation below takes one, and returns an `Outcome` with the `range` of results, which includes those that wrapped, and the flags `may_overflow` and `may_be_undefined`.
@@ -55,6 +56,24 @@ A reading is `:signed` or `:unsigned`. Each operation below takes one, and retur
 - Mixing widths is a caller's mistake, and panics. So does a width outside 1 to 64, making a range from words that don't fit or from `low` above `high`, testing with a mask or a pattern that doesn't fit, truncating to a wider width or extending to a narrower one. Each panics even if a range is empty. But `==` never panics: ranges of different widths are just unequal.
 
 An operation takes about 10 to 100 ns on 64-bit ranges, however long they are and whatever the mask (bench/main.stet). Division, and, or and xor take up to 200 ns when both ranges cross both seams.
+
+## Absolute values
+`abs()` takes no reading, and returns an `Outcome` with exactly the absolute values of a range's signed numbers. An empty operand gives the empty range, and `may_be_undefined` is never set.
+
+**Look at `may_overflow` before you drop a test for a negative result.** As on a machine, the least signed number overflows and wraps to itself, so the byte -128 gives -128, which is the word 128. If the operand has that number, so does the result, and the flag is set. For any other operand, the result lies within 0 to the greatest signed number, and no flag is set.
+
+```stet
+import local/wordrange { Range }
+
+fn main() {
+  small = Range.of_numbers(32, -1000, 1000).abs()
+  Console.print("{small.range} {small.may_overflow}")  // [0, 1000] false
+  Console.print("{small.range.remainder(Range.constant(32, 16), :signed).range}")  // [0, 15]
+
+  any_byte = Range.full(8).abs()
+  Console.print("{any_byte.range} {any_byte.may_overflow}")  // [0, 128] true
+}
+```
 
 ## Working through a loop
 With `join`, the range at a loop's head can grow by one word in each round. `head.widen(newer)` jumps ahead to a seam instead, and takes no reading. The seams are just before word 0 and just before the least signed number's word, so they cut the circle into halves: 0 to 127 and 128 to 255, for bytes.
@@ -136,6 +155,7 @@ These hold for every width, every range and both readings.
 **These answers are exact.**
 - A flag is set if some words of the operands really overflow or are undefined, and never otherwise.
 - `assume` gives none if the comparison can't hold, and never otherwise. `assume_masked` gives none if no word passes, and never otherwise.
+- `abs` gives a range with no negative number back as it was, and gives the same outcome for a range and its negation. Its result has a negative number, and `may_overflow` is set, if the operand has the least signed number, and never otherwise.
 - `known_bits` gives just the bits within the width that all of a range's words share, and gives none only for an empty range.
 - `bit_and`, `bit_or` and `bit_xor` give just the range that their rule above calls for, in either order. And with all ones, or with 0 and xor with 0 change nothing. No bitwise operation sets a flag.
 - `size` is the number of words that a range holds, and `==` compares the words of two ranges of one width. `has`, `covers`, `is_empty`, `is_full`, `ends`, `only_word`, `bounds` and `pieces` are exact too, as are the ways to make a range.
@@ -143,7 +163,7 @@ These hold for every width, every range and both readings.
 - `widen` gives just the words that its rules above call for. It gives the old range if that covers the newer one, and never otherwise.
 
 **These give the shortest range that there could be.**
-- `add`, `subtract`, `negate`, `truncate` and `bit_not`, whose ranges have only words that can really come out.
+- `add`, `subtract`, `negate`, `abs`, `truncate` and `bit_not`, whose ranges have only words that can really come out.
 - `join`, `join_all`, `meet` and `extend`, with a tie going to the lower first word. The order of `join`'s two ranges doesn't matter.
 - `divide` by a constant, and `shift_right` by a constant that's under the width, with the same rule for ties.
 - `assume`, on both sides. A side that can't be made shorter is left unchanged.
@@ -161,7 +181,7 @@ These hold for every width, every range and both readings.
 
 **`join_all` keeps up with a long list.** It takes at most 1,000 steps for each range, and 1,000 more, as Stet counts them.
 
-The proofs take what the real operations do from the definitions at the end of words.stet and wordrange.stet, `may_shift_by` in shifts.stet, `Comparison.holds` in comparisons.stet, `BitOperation.of` in stretch.stet and `Equality.holds` in masks.stet. The rule for and, or and xor is defined at the end of bitwise.stet. proved.stet restates a few of the rules in terms of the language's own integers.
+The proofs take what the real operations do from the definitions at the end of words.stet and wordrange.stet, `may_shift_by` in shifts.stet, `Comparison.holds` in comparisons.stet, `BitOperation.of` in stretch.stet and `Equality.holds` in masks.stet. An absolute value is `max(x, -x)`. The rule for and, or and xor is defined at the end of bitwise.stet. proved.stet restates a few of the rules in terms of the language's own integers.
 
 ## What's only tested
 - Each of the caller's mistakes panics. That's checked at run time, unless the compiler proves that a call can't make the mistake.
