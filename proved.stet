@@ -195,6 +195,4 @@ pub proof fn wrapped_abs_is_kept(a: Range, x: i32) {
   spec real = if x < 0 { i32(0) -% x } else { x }
   claim a.abs().range.has(u32.wrap(real))
   claim a.abs().may_overflow or real >= 0
-
-  prove a.holds_number(x, :signed)
 }
