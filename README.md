@@ -149,10 +149,12 @@ fn main() {
 These hold for every width, every range and both readings.
 
 **Nothing is left out.**
-- No operation leaves out a word that the real operation could produce. `join`, `join_all`, `widen` and `meet` lose no word that they should keep, and `assume` loses no pair of words for which the comparison holds. `assume_masked` loses no word that passes its test.
+- No operation leaves out a word that the real operation could produce. A zero divisor is taken to produce no word.
+- `join`, `join_all` and `widen` keep every word of their ranges, and `meet` keeps every word that's in both.
+- `assume` loses no pair of words for which the comparison holds. `assume_masked` loses no word that passes its test.
 - Nothing panics, apart from the caller's mistakes above.
 
-**These answers are exact.**
+**These answers are exact** for the ranges that you pass. Those may have words that your variable never holds, so a flag can still be a false alarm for your program.
 - A flag is set if some words of the operands really overflow or are undefined, and never otherwise.
 - `assume` gives none if the comparison can't hold, and never otherwise. `assume_masked` gives none if no word passes, and never otherwise.
 - `abs` gives a range with no negative number back as it was, and gives the same outcome for a range and its negation. Its result has a negative number, and `may_overflow` is set, if the operand has the least signed number, and never otherwise.
@@ -162,7 +164,7 @@ These hold for every width, every range and both readings.
 - `pieces` gives each number once, with the lower piece first, and only cuts a range that holds both the least and the greatest number. At least one number lies between two pieces, so the full range is one piece.
 - `widen` gives just the words that its rules above call for. It gives the old range if that covers the newer one, and never otherwise.
 
-**These give the shortest range that there could be.**
+**These give the shortest range that there could be.** A range is one unbroken stretch, so even the shortest can have extra words. Assuming `x != 0` leaves -5 to 5 as it was, with 0 still in it.
 - `add`, `subtract`, `negate`, `abs`, `truncate` and `bit_not`, whose ranges have only words that can really come out.
 - `join`, `join_all`, `meet` and `extend`, with a tie going to the lower first word. The order of `join`'s two ranges doesn't matter.
 - `divide` by a constant, and `shift_right` by a constant that's under the width, with the same rule for ties.
@@ -172,14 +174,14 @@ These hold for every width, every range and both readings.
 **The rest can be longer than the shortest, but only so much.** These limit a range's `size`, and don't say that it lies inside the interval that it's compared with. It may not: the bytes 0 to 1 times 200 give `[200, 0]`, which is shorter than 0 to 200, but whose unsigned `bounds` are 0 to 255.
 - A product, a quotient or a shift is no longer than the plain interval from its least exact result to its greatest. A count that's too large is taken as every count from 0 to the width.
 - An and, an or or an xor is no longer than the plain interval from its least real result to its greatest, under either reading. So constants give a constant.
-- A left shift by counts from n up, all under the width, lacks at least 2^n - 1 words.
-- A remainder is no longer than the interval that spans 0 and the dividends, cut down to the numbers that are nearer to 0 than the farthest divisor.
+- If a left shift's counts are all under the width, and the least is n, its result is at least 2^n - 1 words short of the full range.
+- A real remainder lies between 0 and its dividend, and is nearer to 0 than its divisor. The range is no longer than the interval that those two limits allow.
 - If every pair of operands has the same quotient, a remainder is no longer than the interval from its least result to its greatest. So constants give a constant.
 - The result is empty if either operand is, or if a divisor can only be 0.
 
 **Widening settles.** A range that's widened again and again, by any ranges at all, changes at most four times, or three if it didn't start empty.
 
-**`join_all` keeps up with a long list.** It takes at most 1,000 steps for each range, and 1,000 more, as Stet counts them.
+**`join_all` keeps up with a long list.** It takes at most 1,000 steps for each range, and 1,000 more, where a step is roughly one pass of a loop. The times in this file are only measured.
 
 The proofs take what the real operations do from the definitions at the end of words.stet and wordrange.stet, `may_shift_by` in shifts.stet, `Comparison.holds` in comparisons.stet, `BitOperation.of` in stretch.stet and `Equality.holds` in masks.stet. An absolute value is `max(x, -x)`. The rule for and, or and xor is defined at the end of bitwise.stet. proved.stet restates a few of the rules in terms of the language's own integers.
 
