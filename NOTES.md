@@ -1,8 +1,5 @@
 # Notes
 
-## Open question
-**What should `abs` give for a range that has the least signed number?** The ticket says that the result is never negative and sets no flag. But it also asks for the machine's operation, where negating the byte -128 overflows and gives -128 again. Leaving that out would break rules 1 and 2, and let a checker drop an index test that's needed. So for just those ranges, the result has that word and `may_overflow` is set: the full range of bytes gives `[0, 128]`. Is that what the owner wants? A result that's never negative would take another real operation, such as one that saturates or traps.
-
 ## Rules that must always hold
 1. No operation leaves out a word that the real operation could produce.
 2. Overflow is called impossible when it is, and only then. So is a zero divisor, or a shift that's too far.
@@ -33,3 +30,5 @@ The owner has decided these:
 - **A count that's too large covers every shift from 0 to the width,** since some machines mask the count and others shift every bit out.
 - **"Narrows" means fewer words, and not a subset.** After `x != 5`, assuming `x < 10` gives 0 to 9, which has 5 again. So a fact can be forgotten: after a signed `x != 0` and then `x < 10`, dividing by x is flagged again.
 - **A result is short, even where that loosens its bounds.** The unsigned bytes 0 to 1 times 200 give `[200, 0]`, whose bounds are 0 to 255, so adding 10 is flagged though it can't overflow.
+- **The absolute value of the least signed number is that number,** with overflow flagged, as on a machine. So the full range of bytes gives `[0, 128]`.
+- **A range is one stretch.** So -5 to 5 still has 0 after `x != 0`, and dividing by x is flagged.
