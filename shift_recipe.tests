@@ -1,0 +1,13 @@
+import ./wordrange { Outcome }
+
+test "-1 << 1 is -2 on a machine, with no flag" {
+  expect Range.constant(32, -1).shift_left(Range.constant(32, 1), :signed)
+    == Outcome { range: Range(32, 4294967294, 4294967294) }
+}
+
+test "a C checker reports a left shift of a number that may be negative" {
+  one = Range.constant(32, 1)
+  expect c_shift_may_be_undefined(Range.constant(32, -1), one)
+  expect c_shift_may_be_undefined(Range.of_numbers(32, -3, 5), one)
+  expect not c_shift_may_be_undefined(Range.of_numbers(32, 0, 5), one)
+}
