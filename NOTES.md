@@ -18,6 +18,7 @@
 15. The absolute value of a range with no negative number is that range.
 16. A range and its negation have the same absolute value.
 17. Unless a range has the least signed number, its absolute value lies within 0 to the greatest signed number, and sets no flag.
+18. README.md's test for C reports a signed left shift when C may leave it undefined, and only then.
 
 ## Other rules
 - A range prints as its first and last words, unsigned, as in `[250, 5]`, or as `empty`. The full range always starts at 0.
@@ -32,3 +33,4 @@ The owner has decided these:
 - **A result is short, even where that loosens its bounds.** The unsigned bytes 0 to 1 times 200 give `[200, 0]`, whose bounds are 0 to 255, so adding 10 is flagged though it can't overflow.
 - **The absolute value of the least signed number is that number,** with overflow flagged, as on a machine. So the full range of bytes gives `[0, 128]`.
 - **A range is one stretch.** So -5 to 5 still has 0 after `x != 0`, and dividing by x is flagged.
+- **The flags describe the machine.** The signed `-1 << 1` gives -2 with no flag, though C leaves it undefined.

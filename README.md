@@ -50,12 +50,41 @@ A reading is `:signed` or `:unsigned`. Each operation below takes one, and retur
 | `truncate(width, reading)` | No | the number doesn't fit the new width | |
 | `extend(width, reading)` | Yes: sign or zero extension | | |
 
+- **The flags describe the machine, and not a language.** C leaves more undefined than they report. See "Checking a left shift in C".
 - Division rounds toward 0. A zero divisor adds no word to the range, so if your machine gives it a result, join that in when `may_be_undefined` is set.
 - A shift's count is a range of any width, read as unsigned. One that's too large is taken as every count from 0 to the width, which covers machines that mask it and those that shift every bit out.
 - If an operand is empty, so is the result, and no flag is set.
 - Mixing widths is a caller's mistake, and panics. So does a width outside 1 to 64, making a range from words that don't fit or from `low` above `high`, testing with a mask or a pattern that doesn't fit, truncating to a wider width or extending to a narrower one. Each panics even if a range is empty. But `==` never panics: ranges of different widths are just unequal.
 
 An operation takes about 10 to 100 ns on 64-bit ranges, however long they are and whatever the mask (bench/main.stet). Division, and, or and xor take up to 200 ns when both ranges cross both seams.
+
+## Checking a left shift in C
+On a machine, the signed `-1 << 1` is -2, so it sets no flag. But C leaves a left shift of any negative number undefined, even by 0. **A C checker has to look at the left operand's signed bounds, as well as at both flags:**
+
+```stet
+import local/wordrange { Range }
+
+// Whether C may leave `x << count` undefined, for a signed x.
+fn c_shift_may_be_undefined(x: Range, count: Range) -> Bool {
+  if count.is_empty() { return false }  // The shift never runs.
+  shifted = x.shift_left(count, :signed)
+  may_be_negative = x.bounds(:signed) is some(bounds) and bounds.low < 0
+  may_be_negative or shifted.may_overflow or shifted.may_be_undefined
+}
+
+fn main() {
+  (minus_one, one) = (Range.constant(32, -1), Range.constant(32, 1))
+  shifted = minus_one.shift_left(one, :signed)
+  Console.print("{shifted.range}")  // [4294967294, 4294967294]
+  Console.print("{shifted.may_overflow or shifted.may_be_undefined}")  // false
+
+  Console.print("{c_shift_may_be_undefined(minus_one, one)}")  // true
+  Console.print("{c_shift_may_be_undefined(Range.of_numbers(32, -3, 5), one)}")  // true
+  Console.print("{c_shift_may_be_undefined(Range.of_numbers(32, 0, 5), one)}")  // false
+}
+```
+
+Apply C's integer promotions first, with `extend`, so that a `uint8_t` is a signed `int` from 0 to 255. If the left operand is still unsigned after that, only `may_be_undefined` matters, since C lets it wrap.
 
 ## Absolute values
 `abs()` takes no reading, and returns an `Outcome` with exactly the absolute values of a range's signed numbers. An empty operand gives the empty range, and `may_be_undefined` is never set.
@@ -181,9 +210,11 @@ These hold for every width, every range and both readings.
 
 **Widening settles.** A range that's widened again and again, by any ranges at all, changes at most four times, or three if it didn't start empty.
 
+**The test for C is exact.** `c_shift_may_be_undefined` is true if some words of its operands make a shift of a negative number, a count of the width or more, or a result that doesn't fit, and never otherwise. A negative count is reported too, if its range is at least 8 bits wide.
+
 **`join_all` keeps up with a long list.** It takes at most 1,000 steps for each range, and 1,000 more, where a step is roughly one pass of a loop. The times in this file are only measured.
 
-The proofs take what the real operations do from the definitions at the end of words.stet and wordrange.stet, `may_shift_by` in shifts.stet, `Comparison.holds` in comparisons.stet, `BitOperation.of` in stretch.stet and `Equality.holds` in masks.stet. An absolute value is `max(x, -x)`. The rule for and, or and xor is defined at the end of bitwise.stet. proved.stet restates a few of the rules in terms of the language's own integers.
+The proofs take what the real operations do from the definitions at the end of words.stet and wordrange.stet, `may_shift_by` in shifts.stet, `Comparison.holds` in comparisons.stet, `BitOperation.of` in stretch.stet and `Equality.holds` in masks.stet. An absolute value is `max(x, -x)`, and C's rule for a left shift is `c_defines_shift` in shift_recipe.stet. The rule for and, or and xor is defined at the end of bitwise.stet. proved.stet restates a few of the rules in terms of the language's own integers.
 
 ## What's only tested
 - Each of the caller's mistakes panics. That's checked at run time, unless the compiler proves that a call can't make the mistake.

@@ -14,8 +14,10 @@ pub fn c_shift_may_be_undefined(x: Range, count: Range) -> Bool {
     if count.width >= 8 and count.holds_number(n, :signed) and n < 0 { result or x.is_empty() }
   }
 
+  if count.is_empty() { return false }  // The shift never runs.
   shifted = x.shift_left(count, :signed)
-  shifted.may_overflow or shifted.may_be_undefined
+  may_be_negative = x.bounds(:signed) is some(bounds) and bounds.low < 0
+  may_be_negative or shifted.may_overflow or shifted.may_be_undefined
 }
 
 // This is section 6.5.7 of C11, for a signed type.

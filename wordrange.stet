@@ -48,7 +48,8 @@ pub Range is Shown {
   }
 }
 
-// What an operation may do, over all the words of its operands.
+// What an operation may do, over all the words of its operands. The flags describe the machine, and
+// a language may leave more undefined, as C does with a left shift of a negative number.
 pub data Outcome {
   // Every word that it may produce, including those that it wraps to when it overflows.
   range: Range,

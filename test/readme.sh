@@ -1,6 +1,6 @@
 #!/bin/sh
 # Runs each of README.md's examples. It has to print just what the comments after its calls of
-# Console.print say.
+# Console.print say. Then checks that README.md's recipes are the ones that are proved.
 set -eu
 
 mkdir -p tmp
@@ -19,4 +19,14 @@ for example in "$folder"/line_*.stet; do
   sed -n 's|.*Console\.print(.*)  *// ||p' "$example" > "$folder/shown"
   stet run "$example" > "$folder/printed"
   diff "$folder/shown" "$folder/printed"
+done
+
+# A recipe is its file's public function, without the proofs and the blank lines.
+for recipe in *_recipe.stet; do
+  echo "comparing $recipe"
+  name=$(sed -n 's/^pub fn \([a-z_]*\)(.*/\1/p' "$recipe")
+  its_lines="/^fn $name(/,/^}/p"
+  stet doc "$recipe" --code | sed 's/^ *[0-9]* | //; s/^pub //' > "$folder/code"
+  sed -n "$its_lines" "$folder/code" | grep . > "$folder/proved"
+  sed -n "$its_lines" README.md | grep . | diff "$folder/proved" -
 done
