@@ -1,21 +1,24 @@
 // Whole loops, worked through as README.md says.
-import wordrange { Comparison, Outcome, Range, Reading }
+import ./wordrange { Comparison, Outcome, Reading }
 
 // for (i = start; i comparison limit; i += step)
 data Loop { start: Range, comparison: Comparison, limit: Range, step: Range, reading: Reading }
 
-// What the counter can be in the body, once the head has settled.
-fn Loop.counter(self) -> Range {
-  var head = @start
-  for _ in 0..4 {
-    (i, _) = head.assume(@comparison, @limit, @reading) else return Range.empty(head.width)
-    widened = head.widen(i.add(@step, @reading).range)
-    if widened == head { return i }
-    head = widened
-  }
-
-  panic("the head changed more than three times")
+fn Loop.assuming(self, comparison: Comparison, head: Range) -> Range {
+  head.assume(comparison, @limit, @reading)?.0 else Range.empty(head.width)
 }
+
+fn Loop.head(self) -> Range {
+  var rounds = 0
+  loop_head(@start, head => {
+    rounds += 1
+    if rounds > 4 { panic("the head changed more than three times") }
+    @assuming(@comparison, head).add(@step, @reading).range
+  })
+}
+
+// What the counter can be in the body.
+fn Loop.counter(self) -> Range { @assuming(@comparison, @head()) }
 
 fn int32(number: Int) -> Range { Range.constant(32, number) }
 

@@ -1,0 +1,14 @@
+// README.md's way to work a loop. Callers can't import this file. It's here so that the advice is
+// checked as closely as the package's calls are.
+
+import ./wordrange { Range }
+
+// The range at a loop's head. `round` takes a head, and gives the range that comes back to it.
+pub fn loop_head(entry: Range, round: fn(Range) -> Range) -> Range {
+  var head = entry
+  loop {
+    widened = head.widen(round(head))
+    if widened == head { return head }
+    head = widened
+  }
+}
