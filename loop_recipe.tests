@@ -20,7 +20,18 @@ fn Loop.head(self) -> Range {
 // What the counter can be in the body.
 fn Loop.counter(self) -> Range { @assuming(@comparison, @head()) }
 
+fn Loop.sum(self) -> Outcome { @counter().add(@step, @reading) }
+
+fn Loop.after(self) -> Range { @assuming(@comparison.negated(), @head()) }
+
 fn int32(number: Int) -> Range { Range.constant(32, number) }
+
+// for (int32_t i = 0; i comparison 100; i++)
+fn count_to_100(comparison: Comparison) -> Loop {
+  Loop { start: int32(0), comparison, limit: int32(100), step: int32(1), reading: :signed }
+}
+
+fn plus_one(i: Range) -> Outcome { i.add(Range.constant(i.width, 1), :signed) }
 
 test "an array loop settles in two rounds, with its index in bounds" {
   var head = int32(0)
@@ -46,4 +57,30 @@ test "a countdown to 0 stays in bounds if it's signed, and wraps if it isn't" {
   expect signed.counter() == Range(32, 0, 99)
   expect Loop { ..signed, reading: :unsigned }.counter() == Range.full(32)
   expect Loop { ..signed, start: int32(-1) }.counter() == Range.empty(32)
+}
+
+test "a ring index that's masked keeps its bounds" {
+  head = loop_head(int32(0), i => plus_one(i).range.bit_and(int32(15)).range)
+  expect head == Range(32, 0, 15)
+  expect plus_one(head) == Outcome { range: Range(32, 1, 16) }
+}
+
+test "a ring index that's a remainder doesn't overflow, but may seem negative" {
+  head = loop_head(int32(0), i => plus_one(i).range.remainder(int32(10), :signed).range)
+  expect head == Range.of_numbers(32, -9, 9)
+  expect plus_one(head) == Outcome { range: Range.of_numbers(32, -8, 10) }
+}
+
+test "a counter is at its limit after its loop" {
+  counting = count_to_100(:less)
+  expect counting.head() == Range(32, 0, 100)
+  expect counting.counter() == Range(32, 0, 99)
+  expect counting.sum() == Outcome { range: Range(32, 1, 100) }
+  expect counting.after() == int32(100)
+}
+
+test "a loop that never runs leaves its counter as it was" {
+  skipped = Loop { ..count_to_100(:less), start: int32(200) }
+  expect skipped.counter().is_empty()
+  expect skipped.after() == int32(200)
 }
