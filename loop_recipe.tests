@@ -1,4 +1,5 @@
 // Whole loops, worked through as README.md says.
+import ./tests/model { each_sample_pair }
 import ./wordrange { Comparison, Outcome, Reading }
 
 // for (i = start; i comparison limit; i += step)
@@ -83,4 +84,37 @@ test "a loop that never runs leaves its counter as it was" {
   skipped = Loop { ..count_to_100(:less), start: int32(200) }
   expect skipped.counter().is_empty()
   expect skipped.after() == int32(200)
+}
+
+test "a counter that goes up or down to a limit has just its real values, at any width" {
+  reading = each(Reading.all)
+  each_sample_pair((width, start, limit) => {
+    (from, to) = (start.number(reading), limit.number(reading))
+    counting = Loop {
+      start: start.constant(),
+      comparison: if from < to { :less } else { :greater },
+      limit: limit.constant(),
+      step: Range.constant(width, if from < to { 1 } else { -1 }),
+      reading,
+    }
+
+    expect counting.head() == Range.of_numbers(width, min(from, to), max(from, to))
+    expect counting.counter().size() == (to - from).abs()
+    expect counting.after() == limit.constant()
+  })
+}
+
+test "a ring index of any size is no further from 0 than it really goes, at any width" {
+  each_sample_pair((width, drawn, _) => {
+    (zero, size) = (Range.constant(width, 0), drawn.number(:signed))
+    if size > 0 {
+      head = loop_head(zero, i => plus_one(i).range.remainder(drawn.constant(), :signed).range)
+      expect head.covers(Range.of_numbers(width, 0, size - 1))
+      expect Range.of_numbers(width, 1 - size, size - 1).covers(head)
+    }
+
+    mask = (u64(1) << Int(drawn.word % u64(width))) - 1
+    expect loop_head(zero, i => plus_one(i).range.bit_and(Range(width, mask, mask)).range)
+      == Range(width, 0, mask)
+  })
 }
