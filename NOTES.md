@@ -19,6 +19,7 @@
 16. A range and its negation have the same absolute value.
 17. Unless a range has the least signed number, its absolute value lies within 0 to the greatest signed number, and sets no flag.
 18. README.md's test for C reports a signed left shift when C may leave it undefined, and only then.
+19. In README.md's way of working a loop, the settled head is tightened just once, to the join of the range on entry and what came back in the last round. The body's ranges and flags, and the range after the loop, come from that head.
 
 ## Other rules
 - A range prints as its first and last words, unsigned, as in `[250, 5]`, or as `empty`. The full range always starts at 0.

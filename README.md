@@ -110,31 +110,49 @@ With `join`, the range at a loop's head can grow by one word in each round. `hea
 - Otherwise it starts from their `join`. If the join's last word isn't `head`'s, it moves up to the end of its half. If its first word isn't `head`'s, it moves down to the start of its half. An end that's already there stays. So the bytes `[5, 5]` widened by `[6, 6]` are `[5, 127]`.
 - If the stretch then goes all the way round, or further, the result is the full range.
 
-Start the head as the range on entry. In each round, assume the loop's condition, work through the body, and widen the head by what comes back. Stop when a round leaves the head as it was. This is `for (int32_t i = 0; i < 100; i++) a[i] = 0;`:
+Work a loop in four steps. `loop_head`, below, takes the first three.
+1. **Start** the head as the range on entry.
+2. **Settle it.** In each round, assume the loop's condition, work through the body, and widen the head by what comes back. If the condition can't hold, the empty range comes back. Stop when a round leaves the head as it was.
+3. **Tighten it, just once,** to the join of the range on entry and what came back in that last round. Don't widen or tighten it again.
+4. **Read the answers from that head.** Work through the condition and the body once more, for their ranges and flags, and drop those of the earlier rounds. Assume the negated condition for the range after the loop, and join in the range at any `break`.
 
 ```stet
-import local/wordrange { Range }
+import local/wordrange { Comparison, Range }
 
-fn main() {
-  (one, hundred) = (Range.constant(32, 1), Range.constant(32, 100))
-  var head = Range.constant(32, 0)
+// The range at a loop's head. `round` takes a head, and gives the range that comes back to it.
+fn loop_head(entry: Range, round: fn(Range) -> Range) -> Range {
+  var head = entry
   loop {
-    (i, _) = head.assume(:less, hundred, :signed) else break  // The body never runs.
-    sum = i.add(one, :signed)
-    widened = head.widen(sum.range)
-    if widened == head {
-      Console.print("{head}")  // [0, 2147483647]
-      Console.print("{i}")  // [0, 99]
-      Console.print("{sum.may_overflow}")  // false
-      break
-    }
-
+    back = round(head)
+    widened = head.widen(back)
+    if widened == head { return entry.join(back) }
     head = widened
   }
 }
+
+// What's left of i where `i comparison 100` holds.
+fn against_100(i: Range, comparison: Comparison) -> Range {
+  i.assume(comparison, Range.constant(32, 100), :signed)?.0 else Range.empty(32)
+}
+
+fn main() {
+  (zero, one) = (Range.constant(32, 0), Range.constant(32, 1))
+
+  // for (int32_t i = 0; i < 100; i++)
+  head = loop_head(zero, i => against_100(i, :less).add(one, :signed).range)
+  body = against_100(head, :less)
+  Console.print("{head}")  // [0, 100]
+  Console.print("{body} {body.add(one, :signed).may_overflow}")  // [0, 99] false
+  Console.print("{against_100(head, Comparison.less.negated())}")  // [100, 100]
+
+  // for (int32_t i = 0; ; i = (i + 1) & 15)
+  ring = loop_head(zero, i => i.add(one, :signed).range.bit_and(Range.constant(32, 15)).range)
+  sum = ring.add(one, :signed)
+  Console.print("{ring} {sum.range} {sum.may_overflow}")  // [0, 15] [1, 16] false
+}
 ```
 
-Only rely on the last round's ranges and flags, since earlier rounds haven't seen every value. If a loop changes several variables, widen each of them, and go on until a round changes none. Each changes at most four times.
+If a loop changes several variables, widen each of them, and go on until a round changes none. Widening changes each at most four times. Only then tighten them, all from that same last round. A loop inside another is worked afresh, by all four steps, each time that the outer body is.
 
 ## Working with bits
 None of these calls takes a reading.

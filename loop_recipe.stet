@@ -7,8 +7,9 @@ import ./wordrange { Range }
 pub fn loop_head(entry: Range, round: fn(Range) -> Range) -> Range {
   var head = entry
   loop {
-    widened = head.widen(round(head))
-    if widened == head { return head }
+    back = round(head)
+    widened = head.widen(back)
+    if widened == head { return entry.join(back) }
     head = widened
   }
 }
