@@ -4,7 +4,7 @@
 import ./wordrange { Range }
 
 // The range at a loop's head. `round` takes a head, and gives the range that comes back to it.
-pub fn loop_head(entry: Range, round: fn(Range) -> Range) -> Range {
+pub fn loop_head(entry: Range, _offer: Range?, round: fn(Range) -> Range) -> Range {
   var head = entry
   loop {
     back = round(head)

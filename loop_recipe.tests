@@ -3,7 +3,14 @@ import ./tests/model { each_sample_pair }
 import ./wordrange { Comparison, Outcome, Reading }
 
 // for (i = start; i comparison limit; i += step)
-data Loop { start: Range, comparison: Comparison, limit: Range, step: Range, reading: Reading }
+data Loop {
+  start: Range,
+  comparison: Comparison,
+  limit: Range,
+  step: Range,
+  reading: Reading,
+  offer: Range? = none,
+}
 
 fn Loop.assuming(self, comparison: Comparison, head: Range) -> Range {
   head.assume(comparison, @limit, @reading)?.0 else Range.empty(head.width)
@@ -11,7 +18,7 @@ fn Loop.assuming(self, comparison: Comparison, head: Range) -> Range {
 
 fn Loop.head(self) -> Range {
   var rounds = 0
-  loop_head(@start, head => {
+  loop_head(@start, @offer, head => {
     rounds += 1
     if rounds > 4 { panic("the head changed more than three times") }
     @assuming(@comparison, head).add(@step, @reading).range
@@ -61,13 +68,13 @@ test "a countdown to 0 stays in bounds if it's signed, and wraps if it isn't" {
 }
 
 test "a ring index that's masked keeps its bounds" {
-  head = loop_head(int32(0), i => plus_one(i).range.bit_and(int32(15)).range)
+  head = loop_head(int32(0), none, i => plus_one(i).range.bit_and(int32(15)).range)
   expect head == Range(32, 0, 15)
   expect plus_one(head) == Outcome { range: Range(32, 1, 16) }
 }
 
 test "a ring index that's a remainder doesn't overflow, but may seem negative" {
-  head = loop_head(int32(0), i => plus_one(i).range.remainder(int32(10), :signed).range)
+  head = loop_head(int32(0), none, i => plus_one(i).range.remainder(int32(10), :signed).range)
   expect head == Range.of_numbers(32, -9, 9)
   expect plus_one(head) == Outcome { range: Range.of_numbers(32, -8, 10) }
 }
@@ -108,13 +115,42 @@ test "a ring index of any size is no further from 0 than it really goes, at any 
   each_sample_pair((width, drawn, _) => {
     (zero, size) = (Range.constant(width, 0), drawn.number(:signed))
     if size > 0 {
-      head = loop_head(zero, i => plus_one(i).range.remainder(drawn.constant(), :signed).range)
+      head =
+        loop_head(zero, none, i => plus_one(i).range.remainder(drawn.constant(), :signed).range)
       expect head.covers(Range.of_numbers(width, 0, size - 1))
       expect Range.of_numbers(width, 1 - size, size - 1).covers(head)
     }
 
     mask = (u64(1) << Int(drawn.word % u64(width))) - 1
-    expect loop_head(zero, i => plus_one(i).range.bit_and(Range(width, mask, mask)).range)
+    expect loop_head(zero, none, i => plus_one(i).range.bit_and(Range(width, mask, mask)).range)
       == Range(width, 0, mask)
   })
+}
+
+test "a ring index that's a remainder keeps its bounds if they're offered" {
+  offer = Range(32, 0, 9)
+  head = loop_head(int32(0), offer, i => plus_one(i).range.remainder(int32(10), :signed).range)
+  expect head == Range(32, 0, 9)
+  expect plus_one(head) == Outcome { range: Range(32, 1, 10) }
+}
+
+test "a loop that ends by != keeps its bounds if they're offered, and is flagged if they aren't" {
+  offered = Loop { ..count_to_100(:not_equal), offer: Range(32, 0, 100) }
+  expect offered.counter() == Range(32, 0, 99)
+  expect offered.sum() == Outcome { range: Range(32, 1, 100) }
+  expect offered.after() == int32(100)
+  expect count_to_100(:not_equal).sum().may_overflow
+}
+
+test "a poor offer loses nothing" {
+  offered = Loop { ..count_to_100(:not_equal), offer: Range(32, 0, 100) }
+  expect Loop { ..offered, offer: Range(32, 0, 50) }.counter().covers(Range(32, 0, 99))
+
+  starts_past = Loop { ..offered, start: int32(200) }
+  expect starts_past.counter().has(200) and starts_past.counter().covers(int32(-1))
+  expect starts_past.sum().may_overflow
+
+  steps_over = Loop { ..offered, step: int32(3) }
+  expect steps_over.counter().has(102)
+  expect steps_over.sum().may_overflow
 }
