@@ -154,3 +154,23 @@ test "a poor offer loses nothing" {
   expect steps_over.counter().has(102)
   expect steps_over.sum().may_overflow
 }
+
+test "a counter that ends by != keeps the bounds that are offered, even across a seam" {
+  (reading, is_rising) = (each(Reading.all), each(true, false))
+  each_sample_pair((width, real, _) => {
+    (first, last) = real.range.ends() else panic("a sample has words")
+    (from, to, step) = if is_rising { (first, last, 1) } else { (last, first, -1) }
+    counting = Loop {
+      start: Range.constant(width, from),
+      comparison: :not_equal,
+      limit: Range.constant(width, to),
+      step: Range.constant(width, step),
+      reading,
+      offer: real.range,
+    }
+
+    expect counting.head() == real.range
+    expect counting.counter().size() == real.range.size() - 1
+    expect counting.after() == counting.limit
+  })
+}
