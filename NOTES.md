@@ -20,6 +20,8 @@
 17. Unless a range has the least signed number, its absolute value lies within 0 to the greatest signed number, and sets no flag.
 18. README.md's test for C reports a signed left shift when C may leave it undefined, and only then.
 19. In README.md's way of working a loop, the settled head is tightened just once, to the join of the range on entry and what came back in the last round. The body's ranges and flags, and the range after the loop, come from that head.
+20. If a checker offers a range for a loop's head, the head starts as the join of the offer and the range on entry.
+21. Working a loop this way ends, loses no value that a variable really takes, and misses no real overflow, whatever is offered.
 
 ## Other rules
 - A range prints as its first and last words, unsigned, as in `[250, 5]`, or as `empty`. The full range always starts at 0.
@@ -35,3 +37,4 @@ The owner has decided these:
 - **The absolute value of the least signed number is that number,** with overflow flagged, as on a machine. So the full range of bytes gives `[0, 128]`.
 - **A range is one stretch.** So -5 to 5 still has 0 after `x != 0`, and dividing by x is flagged.
 - **The flags describe the machine.** The signed `-1 << 1` gives -2 with no flag, though C leaves it undefined.
+- **The package doesn't guess offers.** Without a good one, a loop that steps by `(i + 1) % 10` or ends by `!=` still draws false alarms.

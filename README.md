@@ -111,17 +111,17 @@ With `join`, the range at a loop's head can grow by one word in each round. `hea
 - If the stretch then goes all the way round, or further, the result is the full range.
 
 Work a loop in four steps. `loop_head`, below, takes the first three.
-1. **Start** the head as the range on entry.
+1. **Start** the head as the range on entry. You may also *offer* a range of the same width, such as one from the loop's own constants. The head then starts as the join of the offer and the range on entry.
 2. **Settle it.** In each round, assume the loop's condition, work through the body, and widen the head by what comes back. If the condition can't hold, the empty range comes back. Stop when a round leaves the head as it was.
-3. **Tighten it, just once,** to the join of the range on entry and what came back in that last round. Don't widen or tighten it again.
+3. **Tighten it, just once,** to the join of the range on entry and what came back in that last round. The offer has no part in this join. Don't widen or tighten the head again.
 4. **Read the answers from that head.** Work through the condition and the body once more, for their ranges and flags, and drop those of the earlier rounds. Assume the negated condition for the range after the loop, and join in the range at any `break`.
 
 ```stet
 import local/wordrange { Comparison, Range }
 
 // The range at a loop's head. `round` takes a head, and gives the range that comes back to it.
-fn loop_head(entry: Range, round: fn(Range) -> Range) -> Range {
-  var head = entry
+fn loop_head(entry: Range, offer: Range?, round: fn(Range) -> Range) -> Range {
+  var head = entry.join(offer else entry)
   loop {
     back = round(head)
     widened = head.widen(back)
@@ -135,22 +135,43 @@ fn against_100(i: Range, comparison: Comparison) -> Range {
   i.assume(comparison, Range.constant(32, 100), :signed)?.0 else Range.empty(32)
 }
 
+// (i + 1) % 10
+fn next_digit(i: Range) -> Range {
+  i.add(Range.constant(32, 1), :signed).range.remainder(Range.constant(32, 10), :signed).range
+}
+
 fn main() {
   (zero, one) = (Range.constant(32, 0), Range.constant(32, 1))
 
   // for (int32_t i = 0; i < 100; i++)
-  head = loop_head(zero, i => against_100(i, :less).add(one, :signed).range)
+  head = loop_head(zero, none, i => against_100(i, :less).add(one, :signed).range)
   body = against_100(head, :less)
   Console.print("{head}")  // [0, 100]
   Console.print("{body} {body.add(one, :signed).may_overflow}")  // [0, 99] false
   Console.print("{against_100(head, Comparison.less.negated())}")  // [100, 100]
 
   // for (int32_t i = 0; ; i = (i + 1) & 15)
-  ring = loop_head(zero, i => i.add(one, :signed).range.bit_and(Range.constant(32, 15)).range)
+  ring = loop_head(zero, none, i => i.add(one, :signed).range.bit_and(Range.constant(32, 15)).range)
   sum = ring.add(one, :signed)
   Console.print("{ring} {sum.range} {sum.may_overflow}")  // [0, 15] [1, 16] false
+
+  // for (int32_t i = 0; ; i = (i + 1) % 10), offered 0 to 9 and then nothing
+  digit = loop_head(zero, Range(32, 0, 9), next_digit)
+  Console.print("{digit} {digit.add(one, :signed).may_overflow}")  // [0, 9] false
+  Console.print("{loop_head(zero, none, next_digit) == Range.of_numbers(32, -9, 9)}")  // true
+
+  // for (int32_t i = 0; i != 100; i++), offered 0 to 100
+  offer = Range(32, 0, 100)
+  offered = loop_head(zero, offer, i => against_100(i, :not_equal).add(one, :signed).range)
+  index = against_100(offered, :not_equal)
+  Console.print("{index} {index.add(one, :signed).may_overflow}")  // [0, 99] false
+  Console.print("{against_100(offered, Comparison.not_equal.negated())}")  // [100, 100]
 }
 ```
+
+**Without a good offer, the `% 10` and `!=` loops still draw false alarms.** With none, the first has -9 to 9, so `a[i]` isn't cleared. The second's body has nearly every word, and `i++` is flagged. The package doesn't guess offers.
+
+An offer is never taken on trust. Whatever it is, the work ends, no value that the variable really takes is lost, and no real overflow is missed. But a poor offer can give a looser answer than none: offered -5 to 5, the `i < 100` loop's head is -4 to 100.
 
 If a loop changes several variables, widen each of them, and go on until a round changes none. Widening changes each at most four times. Only then tighten them, all from that same last round. A loop inside another is worked afresh, by all four steps, each time that the outer body is.
 

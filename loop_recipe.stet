@@ -4,8 +4,8 @@
 import ./wordrange { Range }
 
 // The range at a loop's head. `round` takes a head, and gives the range that comes back to it.
-pub fn loop_head(entry: Range, _offer: Range?, round: fn(Range) -> Range) -> Range {
-  var head = entry
+pub fn loop_head(entry: Range, offer: Range?, round: fn(Range) -> Range) -> Range {
+  var head = entry.join(offer else entry)
   loop {
     back = round(head)
     widened = head.widen(back)

@@ -1,6 +1,7 @@
 // Whole loops, worked through as README.md says.
-import ./tests/model { each_sample_pair }
-import ./wordrange { Comparison, Outcome, Reading }
+import random
+import ./tests/model { Listed, Run, all_ranges, each_sample_pair, expect_allowed, to_number }
+import ./wordrange { Comparison, Outcome, Reading, Width }
 
 // for (i = start; i comparison limit; i += step)
 data Loop {
@@ -155,6 +156,11 @@ test "a poor offer loses nothing" {
   expect steps_over.sum().may_overflow
 }
 
+test "a poor offer can give a looser head than none" {
+  offered = Loop { ..count_to_100(:less), offer: Range.of_numbers(32, -5, 5) }
+  expect offered.head() == Range.of_numbers(32, -4, 100)
+}
+
 test "a counter that ends by != keeps the bounds that are offered, even across a seam" {
   (reading, is_rising) = (each(Reading.all), each(true, false))
   each_sample_pair((width, real, _) => {
@@ -173,4 +179,115 @@ test "a counter that ends by != keeps the bounds that are offered, even across a
     expect counting.counter().size() == real.range.size() - 1
     expect counting.after() == counting.limit
   })
+}
+
+type Operator = add | subtract | multiply | bit_and | bit_xor | remainder
+
+fn Operator.outcome(self, a: Range, b: Range, reading: Reading) -> Outcome {
+  match self {
+    :add => a.add(b, reading)
+    :subtract => a.subtract(b, reading)
+    :multiply => a.multiply(b, reading)
+    :bit_and => a.bit_and(b)
+    :bit_xor => a.bit_xor(b)
+    :remainder => a.remainder(b, reading)
+  }
+}
+
+// Returns none if the machine traps.
+fn Operator.exact(self, x: Int, y: Int) -> Int? {
+  match self {
+    :add => x + y
+    :subtract => x - y
+    :multiply => x * y
+    :bit_and => x & y
+    :bit_xor => x ^ y
+    :remainder if y == 0 => none
+    :remainder => x % y
+  }
+}
+
+fn compares(x: i128, comparison: Comparison, y: i128) -> Bool {
+  match comparison {
+    :equal => x == y
+    :not_equal => x != y
+    :less => x < y
+    :less_or_equal => x <= y
+    :greater => x > y
+    :greater_or_equal => x >= y
+  }
+}
+
+// while (i comparison limit) { i = i operator operand; ... }
+data DrawnLoop {
+  width: Width,
+  comparison: Comparison,
+  limit: Int,
+  body: List<(Operator, Int)>,
+  reading: Reading,
+}
+
+fn DrawnLoop.assuming(self, comparison: Comparison, head: Range) -> Range {
+  head.assume(comparison, Range.constant(@width, @limit), @reading)?.0 else Range.empty(@width)
+}
+
+fn DrawnLoop.outcomes(self, head: Range) -> List<Outcome> {
+  var i = @assuming(@comparison, head), outcomes = List<Outcome>()
+  for (operator, operand) in @body {
+    outcome = operator.outcome(i, Range.constant(@width, operand), @reading)
+    outcomes.push(outcome)
+    i = outcome.range
+  }
+
+  outcomes
+}
+
+// Really runs one pass, and returns the word that comes back to the head, if any does.
+fn DrawnLoop.expect_pass_allowed(self, word: u64, head: Range) -> u64? {
+  expect head.has(word)
+  if not compares(to_number(word, @width, @reading), @comparison, @limit) {
+    expect @assuming(@comparison.negated(), head).has(word)
+    return none
+  }
+
+  var i = word
+  for at, outcome in @outcomes(head) {
+    (operator, operand) = @body[at]
+    exact = try operator.exact(Int(to_number(i, @width, @reading)), operand)
+    run = Run.of(exact, @width, @reading)
+    expect_allowed(outcome, run)
+    i = run.word
+  }
+
+  i
+}
+
+fn DrawnLoop.expect_runs_allowed(self, entry: Listed, head: Range) {
+  var seen = Set<u64>(), waiting = copy entry.words
+  while waiting.pop() is some(word) {
+    if seen.has(word) { continue }
+    seen.add(word)
+    if @expect_pass_allowed(word, head) is some(next) { waiting.push(next) }
+  }
+}
+
+fn pick<T: Copy>(edit rng: random.Rng, items: [T]) -> T { items[rng.below(items.size)] }
+
+test "a drawn loop has every value and overflow of its real runs, whatever is offered" {
+  (width, reading) = (each(1..=5), each(Reading.all))
+  ranges = all_ranges(width)
+  numbers = List.filled_by(1 << width, word => Int(to_number(u64(word), width, reading)))
+  var rng = random.new(1)
+  for _ in 0..2000 {
+    // This favors short ranges, since a long one leaves few words to lose.
+    entry = ranges[rng.below(ranges.size) >> rng.below(width + 1)]
+    offer = ranges[rng.below(ranges.size) >> rng.below(width + 1)]
+    (comparison, limit) = (pick(edit rng, Comparison.all), pick(edit rng, numbers))
+    body =
+      List.filled_by(1 + rng.below(3), _ => (pick(edit rng, Operator.all), pick(edit rng, numbers)))
+
+    drawn = DrawnLoop { width, comparison, limit, body, reading }
+    head = loop_head(entry.range, offer.range, i => drawn.outcomes(i)[body.size - 1].range)
+    drawn.expect_runs_allowed(entry, head)
+  }
 }

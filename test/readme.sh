@@ -21,10 +21,10 @@ for example in "$folder"/line_*.stet; do
   diff "$folder/shown" "$folder/printed"
 done
 
-# A recipe is its file's public function, without the proofs and the blank lines.
+# A recipe is its file's first public function, without the proofs and the blank lines.
 for recipe in *_recipe.stet; do
   echo "comparing $recipe"
-  name=$(sed -n 's/^pub fn \([a-z_]*\)(.*/\1/p' "$recipe")
+  name=$(sed -n 's/^pub fn \([a-z_]*\)(.*/\1/p' "$recipe" | head -n 1)
   its_lines="/^fn $name(/,/^}/p"
   stet doc "$recipe" --code | sed 's/^ *[0-9]* | //; s/^pub //' > "$folder/code"
   sed -n "$its_lines" "$folder/code" | grep . > "$folder/proved"
