@@ -214,7 +214,7 @@ fn main() {
 ```
 
 ## What's proved
-These hold for every width, every range and both readings.
+These hold for every width, every range and both readings, unless they name one.
 
 **Nothing is left out.**
 - No operation leaves out a word that the real operation could produce. A zero divisor is taken to produce no word.
@@ -249,6 +249,12 @@ These hold for every width, every range and both readings.
 
 **Widening settles.** A range that's widened again and again, by any ranges at all, changes at most four times, or three if it didn't start empty.
 
+**A loop that's worked as above loses nothing, whatever is offered.** The first two of these assume that your round is right: it gives back every word that a real pass can bring back from the head that it's given.
+- For any round whose answer depends only on the head, `loop_head` ends, and its result has every value that the variable really takes at the head.
+- With several variables, once all of their heads have settled, the tightened heads have every value that they really take.
+- Take `for (; i < limit; i += step)` on a signed 32-bit i, with any of the six comparisons, any range on entry, and any constant limit and step. Its work ends, the body and the range after the loop have every real value, and every real overflow of the step is flagged.
+- If what comes back stays inside the join of the offer and the range on entry, the head is no longer than that join.
+
 **The test for C is exact.** `c_shift_may_be_undefined` is true if some words of its operands make a shift of a negative number, a count of the width or more, or a result that doesn't fit, and never otherwise. A negative count is reported too, if its range is at least 8 bits wide.
 
 **`join_all` keeps up with a long list.** It takes at most 1,000 steps for each range, and 1,000 more, where a step is roughly one pass of a loop. The times in this file are only measured.
@@ -258,6 +264,8 @@ The proofs take what the real operations do from the definitions at the end of w
 ## What's only tested
 - Each of the caller's mistakes panics. That's checked at run time, unless the compiler proves that a call can't make the mistake.
 - How a range prints.
-- What a whole loop comes to, such as 0 to 99 in the one above. The proofs cover each call in it, and that it settles.
+- How tight a loop's ranges are, such as 0 to 15 for the ring index above.
+- That whole loops with other bodies and widths lose no value and miss no overflow. The proofs cover each call in them, and the head.
+- That this file's examples print what they show, and that its `loop_head` and `c_shift_may_be_undefined` are the ones that are proved, in loop_recipe.stet and shift_recipe.stet.
 
 Tests also check the operations against a plain model that shares no definition with the proofs. They try every pair of ranges of up to 3 bits, short ranges of 8, 16, 32 and 64 bits, and single words of long ranges at every width.
