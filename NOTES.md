@@ -34,6 +34,7 @@ The owner has decided these:
 - **A count that's too large covers every shift from 0 to the width,** since some machines mask the count and others shift every bit out.
 - **"Narrows" means fewer words, and not a subset.** After `x != 5`, assuming `x < 10` gives 0 to 9, which has 5 again. So a fact can be forgotten: after a signed `x != 0` and then `x < 10`, dividing by x is flagged again.
 - **A result is short, even where that loosens its bounds.** The unsigned bytes 0 to 1 times 200 give `[200, 0]`, whose bounds are 0 to 255, so adding 10 is flagged though it can't overflow.
+- **Knowing more can add a warning,** since a narrower operand can give a result that isn't inside the wider one's. The unsigned `(x & 240) + 15` is cleared for any byte x, and flagged if x is 255 or 0.
 - **The absolute value of the least signed number is that number,** with overflow flagged, as on a machine. So the full range of bytes gives `[0, 128]`.
 - **A range is one stretch.** So -5 to 5 still has 0 after `x != 0`, and dividing by x is flagged.
 - **The flags describe the machine.** The signed `-1 << 1` gives -2 with no flag, though C leaves it undefined.

@@ -213,6 +213,28 @@ fn main() {
 }
 ```
 
+## Knowing more can add a warning
+**A narrower operand can give a result that isn't inside the wider one's, and so a new flag at a later step.** That's the price of short results, and it loses no real word.
+
+Take the unsigned `(x & 240) + 15`, which never overflows. If the byte x is 255 or 0, the and gives 240 or 0. The shortest range that has both goes by way of 241 to 255, and those do overflow.
+
+```stet
+import local/wordrange { Range }
+
+fn steps(x: Range) -> Text {
+  masked = x.bit_and(Range.constant(8, 240)).range
+  sum = masked.add(Range.constant(8, 15), :unsigned)
+  "{masked} {sum.range} {sum.may_overflow}"
+}
+
+fn main() {
+  Console.print(steps(Range.full(8)))  // [0, 240] [15, 255] false
+  Console.print(steps(Range(8, 255, 0)))  // [240, 0] [255, 15] true
+}
+```
+
+So don't expect a checker's warnings only to shrink as it learns more. That goes for a loop too: a round from the tightened head may set a flag that the settled head didn't, or give back words that are outside the head. Those aren't real, so there's no need to widen again.
+
 ## What's proved
 These hold for every width, every range and both readings, unless they name one.
 

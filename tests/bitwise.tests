@@ -156,3 +156,11 @@ test "bitwise operations at the widest and the narrowest width" {
 test "an empty operand gives the empty range" {
   expect_gives(Range.empty(8), each(Operator.all), byte(255), Range.empty(8))
 }
+
+test "a narrower operand can give a result outside the wider one's, and so a new flag" {
+  (mask, fifteen) = (Range.constant(8, 240), Range.constant(8, 15))
+  (wide, narrow) = (Range.full(8).bit_and(mask).range, Range(8, 255, 0).bit_and(mask).range)
+  expect not wide.covers(narrow)
+  expect wide.add(fifteen, :unsigned) == Outcome { range: Range(8, 15, 255) }
+  expect narrow.add(fifteen, :unsigned) == Outcome { range: Range(8, 255, 15), may_overflow: true }
+}
