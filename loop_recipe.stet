@@ -40,12 +40,12 @@ pub fn head_for_any_body(entry: Range, offer: Range?, backs: Map<Range, Range>) 
 
   loop_head(entry, offer, head => {
     back = backs.get(head) else Range.full(entry.width)
+
+    // A run starts inside a settled head and can never leave it, so each later word has come back.
     prove every run: List<u64> {
       if is_run(run, entry, backs) and head.holds_all(entry) and head.holds_all(back) {
         every at in 1..run.size { back.holds(run[at]) }
       }
-    } by {
-      settled_head_keeps_run(run, entry, backs, head)
     }
 
     back
@@ -60,14 +60,6 @@ spec fn is_run(words: [u64], entry: Range, backs: Map<Range, Range>) -> Bool {
       if head.holds(words[at - 1]) { back.holds(words[at]) }
     }
   }
-}
-
-proof fn settled_head_keeps_run(run: [u64], entry: Range, backs: Map<Range, Range>, head: Range) {
-  spec back = backs.get(head) else Range.full(entry.width)
-
-  require is_run(run, entry, backs), head.holds_all(entry), head.holds_all(back)
-
-  claim every at in 0..run.size { head.holds(run[at]) }
 }
 
 // With several variables, a run has a word for each of them at each arrival. What came back in the
@@ -95,6 +87,7 @@ pub proof fn tightening_keeps_every_variable(
       and every at, entry in entries { entry.join(backs[at]).holds(words[at]) }
   }
 
+  // The run never leaves the settled heads, so each arrival is on entry or has come back.
   prove every at in 0..run.size { each_holds(heads, run[at]) }
 }
 

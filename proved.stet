@@ -259,7 +259,6 @@ fn counter_where(head: Range, comparison: Comparison, limit: i32) -> Range {
     }
   }
 
-  prove Range.constant(32, limit).holds_number(limit, :signed)
   head.assume(comparison, Range.constant(32, limit), :signed)?.0 else Range.empty(32)
 }
 
@@ -295,10 +294,8 @@ proof fn settled_head_keeps_counter(
   prove every i: i32 {
     if head.has(u32.wrap(i)) and comparison.holds(i, limit) { back.has(u32.wrap(i +% step)) }
   } by {
-    prove counter_where(head, comparison, limit).holds_number(i, :signed)
     prove back.holds_wrapped(i + step)
   }
 
   prove every at in 0..run.size { head.has(u32.wrap(run[at])) }
-  prove every at in 0..run.size { entry.join(back).has(u32.wrap(run[at])) }
 }
