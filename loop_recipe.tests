@@ -291,3 +291,13 @@ test "a drawn loop has every value and overflow of its real runs, whatever is of
     drawn.expect_runs_allowed(entry, head)
   }
 }
+
+// for (i = 0; i < 100; i++) { for (j = 0; j < i; j++) {} i = j; }
+test "a loop inside another is worked afresh in each of the outer one's rounds" {
+  inner = count_to_100(:less)
+  head = loop_head(int32(0), none, i => {
+    plus_one(Loop { ..inner, limit: inner.assuming(:less, i) }.after()).range
+  })
+
+  expect head == Range(32, 0, 100)
+}
