@@ -88,6 +88,22 @@ test "a counter is at its limit after its loop" {
   expect counting.after() == int32(100)
 }
 
+test "a counter that steps by 3 may pass its limit by up to 3" {
+  counting = Loop { ..count_to_100(:less_or_equal), step: int32(3) }
+  expect counting.head() == Range(32, 0, 103)
+  expect counting.counter() == Range(32, 0, 100)
+  expect counting.sum() == Outcome { range: Range(32, 3, 103) }
+  expect counting.after() == Range(32, 101, 103)
+}
+
+test "a loop that's never reached has no values" {
+  nothing = Range.empty(32)
+  unreached = Loop { ..count_to_100(:less), start: nothing }
+  expect unreached.head() == nothing
+  expect unreached.counter() == nothing
+  expect unreached.after() == nothing
+}
+
 test "a loop that never runs leaves its counter as it was" {
   skipped = Loop { ..count_to_100(:less), start: int32(200) }
   expect skipped.counter().is_empty()
@@ -154,6 +170,10 @@ test "a poor offer loses nothing" {
   steps_over = Loop { ..offered, step: int32(3) }
   expect steps_over.counter().has(102)
   expect steps_over.sum().may_overflow
+}
+
+test "an empty offer is the same as none" {
+  expect Loop { ..count_to_100(:less), offer: Range.empty(32) }.head() == Range(32, 0, 100)
 }
 
 test "a poor offer can give a looser head than none" {

@@ -60,6 +60,10 @@ test "the least signed number overflows and stays as it is, at any width" {
   expect Range.full(width).abs() == Outcome { range: Range(width, 0, half), may_overflow: true }
 }
 
+test "a range that crosses both seams has every absolute value" {
+  expect Range(8, 100, 50).abs() == Outcome { range: Range(8, 0, 128), may_overflow: true }
+}
+
 test "if h can be anything, abs(h) % 10 can be negative, though abs(h) % 16 can't" {
   magnitude = Range.full(32).abs().range
   expect magnitude.remainder(Range.constant(32, 10), :signed).range == Range.of_numbers(32, -8, 9)

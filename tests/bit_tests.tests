@@ -59,6 +59,7 @@ test "a bit test narrows both sides of a branch" {
   expect sides(Range.full(8), 6, 2) == (Range(8, 2, 251), Range(8, 4, 1))
   expect sides(Range.full(8), 0, 0) == (Range.full(8), none)
   expect sides(Range(8, 100, 20), 128, 0) == (Range(8, 0, 127), Range(8, 128, 255))
+  expect sides(Range(8, 100, 50), 128, 0) == (Range(8, 0, 127), Range(8, 128, 255))
 }
 
 test "a range that a bit test can't shorten is kept" {

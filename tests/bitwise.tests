@@ -141,6 +141,7 @@ test "bitwise operations across the seams" {
   expect_gives(Range(8, 250, 5), :bit_xor, byte(128), Range(8, 122, 133))
   expect_gives(Range(8, 250, 5), :bit_xor, Range(8, 250, 5), Range(8, 248, 7))
   expect_gives(Range(8, 100, 20), :bit_and, byte(255), Range(8, 100, 20))
+  expect_gives(Range(8, 100, 50), :bit_xor, byte(128), Range(8, 228, 178))
   expect_gives(Range(8, 255, 0), :bit_and, byte(200), Range(8, 200, 0))
   expect_gives(Range(8, 127, 128), :bit_and, byte(128), Range(8, 0, 128))  // This is a tie.
 }

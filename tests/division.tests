@@ -109,3 +109,28 @@ test "a remainder is nearer to 0 than its divisor" {
   expect Range.full(8).remainder(divisor, :signed).range == Range.of_numbers(8, -99, 99)
   expect Range(8, 210, 220).remainder(divisor, :unsigned).range == Range(8, 10, 20)
 }
+
+test "a divisor around 0 gives quotients of both signs, and may be undefined" {
+  expect Range.constant(8, 100).divide(Range.of_numbers(8, -1, 1), :signed)
+    == Outcome { range: Range(8, 100, 156), may_be_undefined: true }
+}
+
+test "a quotient rounds toward 0, and a remainder has its dividend's sign" {
+  (minus_seven, two) = (Range.constant(8, -7), Range.constant(8, 2))
+  expect minus_seven.divide(two, :signed) == Outcome { range: Range(8, 253, 253) }
+  expect minus_seven.remainder(two, :signed) == Outcome { range: Range(8, 255, 255) }
+  expect Range.constant(8, 7).remainder(Range.constant(8, -2), :signed)
+    == Outcome { range: Range(8, 1, 1) }
+}
+
+test "a dividend may cross both seams" {
+  (dividend, two) = (Range(8, 100, 50), Range.constant(8, 2))
+  expect dividend.divide(two, :signed) == Outcome { range: Range(8, 192, 63) }
+  expect dividend.divide(two, :unsigned) == Outcome { range: Range(8, 0, 127) }
+}
+
+test "a set bit divided by itself overflows only if it's signed" {
+  bit = Range(1, 1, 1)
+  expect bit.divide(bit, :signed) == Outcome { range: bit, may_overflow: true }
+  expect bit.divide(bit, :unsigned) == Outcome { range: bit }
+}

@@ -61,6 +61,14 @@ test "a range that lacks only 0 is two signed pieces" {
   expect upper == Interval { low: 1, high: 127 }
 }
 
+test "a range that crosses both seams is two pieces under either reading" {
+  range = Range(8, 100, 50)
+  expect range.pieces(:signed)
+    == [Interval { low: -128, high: 50 }, Interval { low: 100, high: 127 }]
+  expect range.pieces(:unsigned)
+    == [Interval { low: 0, high: 50 }, Interval { low: 100, high: 255 }]
+}
+
 test "a range of numbers has exactly the words that they wrap to" {
   for low in -20..20 {
     for size in 1..12 {

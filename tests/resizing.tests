@@ -46,6 +46,12 @@ test "a range around 0 stays short only if its sign is extended" {
   expect small.extend(32, :unsigned).range == Range(32, 0, 255)
 }
 
+test "a set bit extends to all ones if it's signed, and to 1 if it isn't" {
+  (bit, all_ones) = (Range(1, 1, 1), u64.max_value())
+  expect bit.extend(64, :signed) == Outcome { range: Range(64, all_ones, all_ones) }
+  expect bit.extend(64, :unsigned) == Outcome { range: Range(64, 1, 1) }
+}
+
 test "a truncated range wraps" {
   outcome = Range(32, 250, 260).truncate(8, :unsigned)
   expect outcome == Outcome { range: Range(8, 250, 4), may_overflow: true }

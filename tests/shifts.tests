@@ -109,3 +109,11 @@ test "a shift by 64 may leave a 64-bit word alone, or shift it all out" {
   expect a.shift_right(count, :signed)
     == Outcome { range: Range.of_numbers(64, -2, -1), may_be_undefined: true }
 }
+
+test "the largest count of all stands for every shift up to the width" {
+  (a, count) = (Range(8, 128, 128), Range.constant(64, 18446744073709551615))
+  expect a.shift_right(count, :unsigned)
+    == Outcome { range: Range(8, 0, 128), may_be_undefined: true }
+  expect a.shift_right(count, :signed)
+    == Outcome { range: Range(8, 128, 255), may_be_undefined: true }
+}
