@@ -1,39 +1,36 @@
 import wordrange { Outcome, Range, Width }
 import ./model {
-  Run, all_ranges, best_outcome, each_sample_pair, each_short_pair, expect_allowed, wide_outcome,
+  Run, all_ranges, best_outcome, each_sample_pair, each_short_pair, expect_allowed, unflagged,
+  wide_outcome,
 }
 
 fn run_abs(number: i128, width: Width) -> Run {
   Run.of(if number < 0 { -number } else { number }, width, :signed)
 }
 
-fn expect_unflagged(outcome: Outcome, printed: Str) {
-  expect "{outcome.range}" == printed
-  expect not outcome.may_overflow and not outcome.may_be_undefined
-}
-
 test "the absolute value of a range around 0 reaches as far as its farther end" {
-  expect_unflagged(Range.of_numbers(8, -6, 5).abs(), "[0, 6]")
-  expect_unflagged(Range.of_numbers(8, -3, 100).abs(), "[0, 100]")
-  expect_unflagged(Range.of_numbers(8, -100, 3).abs(), "[0, 100]")
-  expect_unflagged(Range.of_numbers(8, -127, 127).abs(), "[0, 127]")
+  expect unflagged(Range.of_numbers(8, -6, 5).abs()) == Range(8, 0, 6)
+  expect unflagged(Range.of_numbers(8, -3, 100).abs()) == Range(8, 0, 100)
+  expect unflagged(Range.of_numbers(8, -100, 3).abs()) == Range(8, 0, 100)
+  expect unflagged(Range.of_numbers(8, -127, 127).abs()) == Range(8, 0, 127)
 }
 
 test "negative numbers are negated" {
-  expect_unflagged(Range.of_numbers(8, -20, -10).abs(), "[10, 20]")
-  expect_unflagged(Range.constant(8, -1).abs(), "[1, 1]")
-  expect_unflagged(Range.constant(8, -127).abs(), "[127, 127]")
+  expect unflagged(Range.of_numbers(8, -20, -10).abs()) == Range(8, 10, 20)
+  expect unflagged(Range.constant(8, -1).abs()) == Range(8, 1, 1)
+  expect unflagged(Range.constant(8, -127).abs()) == Range(8, 127, 127)
 }
 
 test "a range with no negative number is its own absolute value" {
-  expect_unflagged(Range.of_numbers(8, 3, 100).abs(), "[3, 100]")
-  expect_unflagged(Range.constant(8, 0).abs(), "[0, 0]")
-  expect_unflagged(Range.empty(8).abs(), "empty")
+  expect unflagged(Range.of_numbers(8, 3, 100).abs()) == Range(8, 3, 100)
+  expect unflagged(Range.constant(8, 0).abs()) == Range(8, 0, 0)
+  expect unflagged(Range.empty(8).abs()) == Range.empty(8)
 }
 
 test "absolute values at 64 bits and at 2" {
-  expect_unflagged(Range.of_numbers(64, -9223372036854775807, -5).abs(), "[5, 9223372036854775807]")
-  expect_unflagged(Range.of_numbers(2, -1, 1).abs(), "[0, 1]")
+  expect unflagged(Range.of_numbers(64, -9223372036854775807, -5).abs())
+    == Range(64, 5, 9223372036854775807)
+  expect unflagged(Range.of_numbers(2, -1, 1).abs()) == Range(2, 0, 1)
 }
 
 test "the distance between two pixels fits in a byte" {
@@ -42,14 +39,14 @@ test "the distance between two pixels fits in a byte" {
   expect difference == Outcome { range: Range.of_numbers(32, -255, 255) }
 
   distance = difference.range.abs()
-  expect_unflagged(distance, "[0, 255]")
-  expect_unflagged(distance.range.truncate(8, :unsigned), "[0, 255]")
+  expect unflagged(distance) == Range(32, 0, 255)
+  expect unflagged(distance.range.truncate(8, :unsigned)) == Range(8, 0, 255)
 }
 
 test "abs(h) % 16 is inside a table of 16" {
   magnitude = Range.of_numbers(32, -1000, 1000).abs()
-  expect_unflagged(magnitude, "[0, 1000]")
-  expect_unflagged(magnitude.range.remainder(Range.constant(32, 16), :signed), "[0, 15]")
+  expect unflagged(magnitude) == Range(32, 0, 1000)
+  expect unflagged(magnitude.range.remainder(Range.constant(32, 16), :signed)) == Range(32, 0, 15)
 }
 
 test "the least signed number overflows and stays as it is, at any width" {

@@ -1,6 +1,6 @@
 import random
-import wordrange { Equality, Outcome, Range }
-import ./model { Listed, all_ranges, each_sample_pair, each_short_pair, wide_cover }
+import wordrange { Equality, Range }
+import ./model { Listed, all_ranges, each_sample_pair, each_short_pair, unflagged, wide_cover }
 
 fn branch_taken(word: u64, mask: u64, pattern: u64) -> Equality {
   if word & mask == pattern { :equal } else { :not_equal }
@@ -78,11 +78,6 @@ test "bit tests reach the largest 64-bit word" {
   expect sides(Range.full(64), largest, largest)
     == (Range(64, largest, largest), Range(64, 0, largest - 1))
   expect sides(Range.full(64), 0, 0) == (Range.full(64), none)
-}
-
-fn unflagged(outcome: Outcome) -> Range {
-  expect not outcome.may_overflow and not outcome.may_be_undefined
-  outcome.range
 }
 
 test "two bytes of UTF-8 decode to 128 to 2047, and no step sets a flag" {

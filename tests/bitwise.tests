@@ -60,8 +60,7 @@ fn expected_range(a: Listed, operator: Operator, b: Listed) -> Range {
 
 fn draw_listed(edit rng: random.Rng, width: Width) -> Listed {
   first = rng.below(1 << width)
-  words = List.filled_by(1 + rng.below(1 << width), step => to_word(first + step, width))
-  Listed { range: Range(width, words[0], words[words.size - 1]), words }
+  Listed(width, first, 1 + rng.below(1 << width))
 }
 
 test "a result is the shortest cover of what each pair of parts can give" {

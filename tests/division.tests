@@ -54,7 +54,7 @@ test "dividing by a constant gives the shortest range, even across a seam" {
   reading = each(Reading.all)
   each_listed_pair((width, a, b) => {
     for word in b.words.filter(word => word != 0) {
-      divisor = Listed { range: Range.constant(width, word), words: [word] }
+      divisor = Listed(width, word, 1)
       runs = all_runs(a, divisor, reading, (x, y) => x / y)
       expect a.range.divide(divisor.range, reading) == wide_outcome(width, runs)
     }

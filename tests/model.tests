@@ -5,15 +5,23 @@ import wordrange { Outcome, Range, Reading, Width }
 // A range, with its words in order from the first.
 pub data Listed { range: Range, words: List<u64> }
 
+// The words that some numbers in a row wrap to.
+pub fn Listed.new(width: Width, first: i128, size: Int) -> Listed {
+  words = List.filled_by(size, step => to_word(first + step, width))
+  range = if size == 0 { Range.empty(width) } else { Range(width, words[0], words[size - 1]) }
+  Listed { range, words }
+}
+
+pub fn Listed.numbers(self, reading: Reading) -> List<i128> {
+  @words.map(word => to_number(word, @range.width, reading))
+}
+
 // Every range of a small width, shortest first, and then by first word.
 pub fn all_ranges(width: Width) -> List<Listed> {
   count = 1 << width
-  var all: List<Listed> = [Listed { range: Range.empty(width), words: [] }]
+  var all: List<Listed> = [Listed(width, 0, 0)]
   for size in 1..=count {
-    for first in 0..(if size == count { 1 } else { count }) {
-      words = List.filled_by(size, step => u64((first + step) % count))
-      all.push(Listed { range: Range(width, words[0], words[size - 1]), words })
-    }
+    for first in 0..(if size == count { 1 } else { count }) { all.push(Listed(width, first, size)) }
   }
 
   all
@@ -76,6 +84,12 @@ pub fn expect_allowed(outcome: Outcome, run: Run) {
   expect outcome.may_overflow or not run.overflows
 }
 
+// The range of an outcome that mustn't set a flag.
+pub fn unflagged(outcome: Outcome) -> Range {
+  expect not outcome.may_overflow and not outcome.may_be_undefined
+  outcome.range
+}
+
 // A range that may be too long to list, and one of its words.
 pub data Sample { range: Range, word: u64 }
 
@@ -129,8 +143,7 @@ fn Listed.draw(edit rng: random.Rng, width: Width, neighbor: u64) -> Listed {
   }
 
   first = landmark + rng.below(12) - 8
-  words = List.filled_by(1 + rng.below(6), step => to_word(first + step, width))
-  Listed { range: Range(width, words[0], words[words.size - 1]), words }
+  Listed(width, first, 1 + rng.below(6))
 }
 
 // Checks pairs of ranges that are short enough to list, at the widths that machines have.
@@ -162,10 +175,6 @@ pub fn wide_outcome(width: Width, runs: [Run]) -> Outcome {
     range: wide_cover(width, runs.map(run => run.word)),
     may_overflow: runs.any(run => run.overflows),
   }
-}
-
-pub fn Listed.numbers(self, reading: Reading) -> List<i128> {
-  @words.map(word => to_number(word, @range.width, reading))
 }
 
 // Checks every pair of small ranges, and then the short pairs of wide words.

@@ -1,5 +1,5 @@
 import wordrange { Interval, Range, Reading }
-import ./model { all_ranges, each_listed_pair, to_number, to_word }
+import ./model { all_ranges, each_listed_pair, to_word }
 
 test "a small range has exactly its words" {
   width = each(1..=4)
@@ -17,7 +17,7 @@ test "a small range has exactly its words" {
 test "a small range's bounds are its least and greatest numbers" {
   (width, reading) = (each(1..=4), each(Reading.all))
   for listed in all_ranges(width) {
-    numbers = listed.words.map(word => to_number(word, width, reading))
+    numbers = listed.numbers(reading)
     expect listed.range.bounds(reading)?.low == numbers.min()
     expect listed.range.bounds(reading)?.high == numbers.max()
   }
@@ -93,3 +93,4 @@ test "ranges of different widths are unequal" {
 
 expect Range.constant(64, -1).only_word() == u64.max_value()
 expect "{Range.of_numbers(8, -6, 5)} {Range.empty(8)}" == "[250, 5] empty"
+expect "{Range(64, 5, 9223372036854775807)}" == "[5, 9223372036854775807]"

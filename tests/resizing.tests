@@ -1,14 +1,13 @@
 import wordrange { Outcome, Range, Reading }
 import ./model {
-  Run, all_ranges, best_outcome, each_sample_pair, each_short_pair, expect_allowed, to_number,
-  wide_outcome,
+  Run, all_ranges, best_outcome, each_sample_pair, each_short_pair, expect_allowed, wide_outcome,
 }
 
 test "small ranges are truncated and extended to the best that there could be" {
   (from, to, reading) = (each(1..=4), each(1..=4), each(Reading.all))
   all = all_ranges(to)
   for a in all_ranges(from) {
-    runs = a.words.map(word => Run.of(to_number(word, from, reading), to, reading))
+    runs = a.numbers(reading).map(x => Run.of(x, to, reading))
     if to <= from {
       expect a.range.truncate(to, reading) == best_outcome(all, runs)
     }
@@ -22,7 +21,7 @@ test "small ranges are truncated and extended to the best that there could be" {
 test "short ranges of wide words are truncated and extended to the best too" {
   (to, reading) = (each(1, 8, 16, 32, 64), each(Reading.all))
   each_short_pair((from, a, _) => {
-    runs = a.words.map(word => Run.of(to_number(word, from, reading), to, reading))
+    runs = a.numbers(reading).map(x => Run.of(x, to, reading))
     if to <= from {
       expect a.range.truncate(to, reading) == wide_outcome(to, runs)
     }
