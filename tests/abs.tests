@@ -1,8 +1,5 @@
 import wordrange { Outcome, Range, Width }
-import ./model {
-  Run, all_ranges, best_outcome, each_sample_pair, each_short_pair, expect_allowed, unflagged,
-  wide_outcome,
-}
+import ./model { Run, best_outcome, each_listed, each_sample_pair, expect_allowed, unflagged }
 
 fn run_abs(number: i128, width: Width) -> Run {
   Run.of(if number < 0 { -number } else { number }, width, :signed)
@@ -67,17 +64,9 @@ test "if h can be anything, abs(h) % 10 can be negative, though abs(h) % 16 can'
   expect magnitude.remainder(Range.constant(32, 16), :signed).range == Range(32, 0, 15)
 }
 
-test "absolute values of small ranges are the best that there could be" {
-  width = each(1..=4)
-  all = all_ranges(width)
-  for a in all {
-    expect a.range.abs() == best_outcome(all, a.numbers(:signed).map(x => run_abs(x, width)))
-  }
-}
-
-test "absolute values of short ranges of wide words are the best too" {
-  each_short_pair((width, a, _) => {
-    expect a.range.abs() == wide_outcome(width, a.numbers(:signed).map(x => run_abs(x, width)))
+test "absolute values are the best that there could be" {
+  each_listed((width, a) => {
+    expect a.range.abs() == best_outcome(width, a.numbers(:signed).map(x => run_abs(x, width)))
   })
 }
 

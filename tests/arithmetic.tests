@@ -1,30 +1,17 @@
 import wordrange { Outcome, Range, Reading }
 import ./model {
-  Run, all_ranges, all_runs, best_outcome, each_sample_pair, each_short_pair, expect_all_allowed,
-  expect_allowed, to_word, wide_outcome,
+  Run, all_ranges, all_runs, best_outcome, each_listed_pair, each_sample_pair, expect_all_allowed,
+  expect_allowed, to_word,
 }
 
-test "sums, differences and negations of small ranges are the best that there could be" {
-  (all, reading) = (all_ranges(each(1..=3)), each(Reading.all))
-  for a in all {
-    expect a.range.negate(reading) == best_outcome(all, all_runs(a, a, reading, (x, _) => -x))
-    for b in all {
-      sums = all_runs(a, b, reading, (x, y) => x + y)
-      differences = all_runs(a, b, reading, (x, y) => x - y)
-      expect a.range.add(b.range, reading) == best_outcome(all, sums)
-      expect a.range.subtract(b.range, reading) == best_outcome(all, differences)
-    }
-  }
-}
-
-test "sums, differences and negations of short ranges of wide words are the best too" {
+test "sums, differences and negations are the best that there could be" {
   reading = each(Reading.all)
-  each_short_pair((width, a, b) => {
+  each_listed_pair((width, a, b) => {
     sums = all_runs(a, b, reading, (x, y) => x + y)
     differences = all_runs(a, b, reading, (x, y) => x - y)
-    expect a.range.add(b.range, reading) == wide_outcome(width, sums)
-    expect a.range.subtract(b.range, reading) == wide_outcome(width, differences)
-    expect a.range.negate(reading) == wide_outcome(width, all_runs(a, a, reading, (x, _) => -x))
+    expect a.range.add(b.range, reading) == best_outcome(width, sums)
+    expect a.range.subtract(b.range, reading) == best_outcome(width, differences)
+    expect a.range.negate(reading) == best_outcome(width, all_runs(a, a, reading, (x, _) => -x))
   })
 }
 

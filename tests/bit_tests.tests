@@ -1,6 +1,6 @@
 import random
 import wordrange { Equality, Range }
-import ./model { Listed, all_ranges, each_sample_pair, each_short_pair, unflagged, wide_cover }
+import ./model { Listed, all_ranges, each_sample_pair, each_short_pair, shortest_cover, unflagged }
 
 fn branch_taken(word: u64, mask: u64, pattern: u64) -> Equality {
   if word & mask == pattern { :equal } else { :not_equal }
@@ -10,7 +10,7 @@ fn branch_taken(word: u64, mask: u64, pattern: u64) -> Equality {
 fn best_side(listed: Listed, mask: u64, equality: Equality, pattern: u64) -> Range? {
   passing = listed.words.filter(word => branch_taken(word, mask, pattern) == equality)
   if passing.is_empty() { return none }
-  best = wide_cover(listed.range.width, passing)
+  best = shortest_cover(listed.range.width, passing)
   if best.size() < listed.range.size() { best } else { listed.range }
 }
 

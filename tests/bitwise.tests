@@ -1,7 +1,8 @@
 import random
 import wordrange { Outcome, Range, Reading, Width }
 import ./model {
-  Listed, all_ranges, each_listed_pair, each_sample_pair, span_size, to_number, to_word, wide_cover,
+  Listed, all_ranges, each_listed_pair, each_sample_pair, shortest_cover, span_size, to_number,
+  to_word,
 }
 
 type Operator = bit_and | bit_or | bit_xor
@@ -109,7 +110,7 @@ test "not gives exactly the complements" {
   expect Range(8, 250, 10).bit_not() == Outcome { range: Range(8, 245, 5) }
   each_listed_pair((width, a, _) => {
     complements = a.words.map(word => to_word(~word, width))
-    expect a.range.bit_not() == Outcome { range: wide_cover(width, complements) }
+    expect a.range.bit_not() == Outcome { range: shortest_cover(width, complements) }
   })
 }
 

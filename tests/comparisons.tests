@@ -1,7 +1,5 @@
 import wordrange { Comparison, Range, Reading }
-import ./model {
-  Listed, all_ranges, each_sample_pair, each_short_pair, shortest_cover, to_number, wide_cover,
-}
+import ./model { Listed, each_listed_pair, each_sample_pair, shortest_cover, to_number }
 
 fn is_true(x: i128, comparison: Comparison, y: i128) -> Bool {
   if x < y { return comparison is :less | :less_or_equal | :not_equal }
@@ -12,18 +10,13 @@ fn is_true(x: i128, comparison: Comparison, y: i128) -> Bool {
   comparison is :equal | :less_or_equal | :greater_or_equal
 }
 
-fn best_narrowing(original: Range, best: Range) -> Range {
+fn best_narrowing(original: Range, words: [u64]) -> Range {
+  best = shortest_cover(original.width, words)
   if best.size() == original.size() { original } else { best }
 }
 
 // What assume should give, found by trying every pair of words.
-fn best_sides(
-  a: Listed,
-  comparison: Comparison,
-  b: Listed,
-  reading: Reading,
-  cover: fn([u64]) -> Range,
-) -> (Range, Range)? {
+fn best_sides(a: Listed, comparison: Comparison, b: Listed, reading: Reading) -> (Range, Range)? {
   width = a.range.width
   var lefts = List<u64>(), rights = List<u64>()
   for x in a.words {
@@ -36,25 +29,13 @@ fn best_sides(
   }
 
   if lefts.is_empty() { return none }
-  (best_narrowing(a.range, cover(lefts)), best_narrowing(b.range, cover(rights)))
+  (best_narrowing(a.range, lefts), best_narrowing(b.range, rights))
 }
 
-test "small ranges are narrowed as far as they can be" {
-  (width, comparison, reading) = (each(1..=3), each(Comparison.all), each(Reading.all))
-  all = all_ranges(width)
-  for a in all {
-    for b in all {
-      expect a.range.assume(comparison, b.range, reading)
-        == best_sides(a, comparison, b, reading, words => shortest_cover(all, words))
-    }
-  }
-}
-
-test "short ranges of wide words are narrowed as far as they can be" {
+test "both sides are narrowed as far as they can be" {
   (comparison, reading) = (each(Comparison.all), each(Reading.all))
-  each_short_pair((width, a, b) => {
-    expect a.range.assume(comparison, b.range, reading)
-      == best_sides(a, comparison, b, reading, words => wide_cover(width, words))
+  each_listed_pair((_, a, b) => {
+    expect a.range.assume(comparison, b.range, reading) == best_sides(a, comparison, b, reading)
   })
 }
 

@@ -1,7 +1,7 @@
 import wordrange { Outcome, Range, Reading }
 import ./model {
-  Listed, Run, all_ranges, all_runs, each_listed_pair, each_sample_pair, expect_all_allowed,
-  expect_allowed, span_size, wide_outcome,
+  Listed, Run, all_ranges, all_runs, best_outcome, each_listed_pair, each_sample_pair,
+  expect_all_allowed, expect_allowed, span_size,
 }
 
 test "small quotients and remainders have every word, and warn exactly when they should" {
@@ -56,7 +56,7 @@ test "dividing by a constant gives the shortest range, even across a seam" {
     for word in b.words.filter(word => word != 0) {
       divisor = Listed(width, word, 1)
       runs = all_runs(a, divisor, reading, (x, y) => x / y)
-      expect a.range.divide(divisor.range, reading) == wide_outcome(width, runs)
+      expect a.range.divide(divisor.range, reading) == best_outcome(width, runs)
     }
   })
 }

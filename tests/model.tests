@@ -34,12 +34,6 @@ pub fn to_number(word: u64, width: Width, reading: Reading) -> i128 {
 
 pub fn to_word(number: i128, width: Width) -> u64 { u64(number.floor_mod(i128(1) << width)) }
 
-// The first of all_ranges that has the words, which is the best answer that there could be.
-pub fn shortest_cover(all: [Listed], words: [u64]) -> Range {
-  found = all.first_where(listed => words.all(word => listed.words.has(word)))
-  found?.range else panic("the full range has every word")
-}
-
 // What the real operation does with one choice of operands.
 pub data Run { word: u64, overflows: Bool }
 
@@ -69,14 +63,6 @@ pub fn all_runs(
   }
 
   runs
-}
-
-// The best outcome that there could be for some runs.
-pub fn best_outcome(all: [Listed], runs: [Run]) -> Outcome {
-  Outcome {
-    range: shortest_cover(all, runs.map(run => run.word)),
-    may_overflow: runs.any(run => run.overflows),
-  }
 }
 
 pub fn expect_allowed(outcome: Outcome, run: Run) {
@@ -157,9 +143,8 @@ pub fn each_short_pair(check: fn(Width, Listed, Listed)) {
   }
 }
 
-// What shortest_cover finds, at a width that has too many ranges to search. It tries starting at
-// each of the words.
-pub fn wide_cover(width: Width, words: [u64]) -> Range {
+// The best range that there could be for some words. It tries starting at each of them.
+pub fn shortest_cover(width: Width, words: [u64]) -> Range {
   stretches = words.map(first => (reach(width, first, words), first))
   (length, first) = stretches.min() else return Range.empty(width)
   Range(width, first, to_word(i128(first) + length, width))
@@ -170,9 +155,9 @@ fn reach(width: Width, first: u64, words: [u64]) -> u64 {
   words.map(word => to_word(i128(word) - first, width)).max() else 0
 }
 
-pub fn wide_outcome(width: Width, runs: [Run]) -> Outcome {
+pub fn best_outcome(width: Width, runs: [Run]) -> Outcome {
   Outcome {
-    range: wide_cover(width, runs.map(run => run.word)),
+    range: shortest_cover(width, runs.map(run => run.word)),
     may_overflow: runs.any(run => run.overflows),
   }
 }
@@ -189,16 +174,32 @@ pub fn each_listed_pair(check: fn(Width, Listed, Listed)) {
   each_short_pair(check)
 }
 
+// Checks every small range, and then the first of each short pair of wide words.
+pub fn each_listed(check: fn(Width, Listed)) {
+  for width in 1..=4 {
+    for a in all_ranges(width) { check(width, a) }
+  }
+
+  each_short_pair((width, a, _) => check(width, a))
+}
+
 // The size of the plain interval from the least of some numbers to the greatest.
 pub fn span_size(numbers: [i128]) -> i128 {
   (some(least), some(greatest)) = (numbers.min(), numbers.max()) else return 0
   greatest - least + 1
 }
 
+// The first of all_ranges that has the words. That's plainly the best, but only suits small widths.
+fn searched_cover(all: [Listed], words: [u64]) -> Range {
+  found = all.first_where(listed => words.all(word => listed.words.has(word)))
+  found?.range else panic("the full range has every word")
+}
+
 test "the two ways to find the shortest cover agree" {
-  all = all_ranges(3)
-  for subset in u64(0)..256 {
-    words = List.filled_by(8, word => u64(word)).filter(word => (subset >> word) % 2 == 1)
-    expect wide_cover(3, words) == shortest_cover(all, words)
+  width = each(1..=4)
+  (all, all_words) = (all_ranges(width), Listed(width, 0, 1 << width).words)
+  for subset in 0..(1 << all_words.size) {
+    words = all_words.filter(word => (subset >> word) % 2 == 1)
+    expect shortest_cover(width, words) == searched_cover(all, words)
   }
 }

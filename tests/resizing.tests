@@ -1,32 +1,15 @@
 import wordrange { Outcome, Range, Reading }
-import ./model {
-  Run, all_ranges, best_outcome, each_sample_pair, each_short_pair, expect_allowed, wide_outcome,
-}
+import ./model { Run, best_outcome, each_listed, each_sample_pair, expect_allowed }
 
-test "small ranges are truncated and extended to the best that there could be" {
-  (from, to, reading) = (each(1..=4), each(1..=4), each(Reading.all))
-  all = all_ranges(to)
-  for a in all_ranges(from) {
+test "ranges are truncated and extended to the best that there could be" {
+  (to, reading) = (each(1, 2, 3, 4, 8, 16, 32, 64), each(Reading.all))
+  each_listed((from, a) => {
     runs = a.numbers(reading).map(x => Run.of(x, to, reading))
     if to <= from {
-      expect a.range.truncate(to, reading) == best_outcome(all, runs)
+      expect a.range.truncate(to, reading) == best_outcome(to, runs)
     }
 
-    if to >= from {
-      expect a.range.extend(to, reading) == best_outcome(all, runs)
-    }
-  }
-}
-
-test "short ranges of wide words are truncated and extended to the best too" {
-  (to, reading) = (each(1, 8, 16, 32, 64), each(Reading.all))
-  each_short_pair((from, a, _) => {
-    runs = a.numbers(reading).map(x => Run.of(x, to, reading))
-    if to <= from {
-      expect a.range.truncate(to, reading) == wide_outcome(to, runs)
-    }
-
-    if to >= from { expect a.range.extend(to, reading) == wide_outcome(to, runs) }
+    if to >= from { expect a.range.extend(to, reading) == best_outcome(to, runs) }
   })
 }
 

@@ -1,24 +1,14 @@
 import wordrange { Range }
-import ./model { all_ranges, each_short_pair, shortest_cover, to_word, wide_cover }
+import ./model { all_ranges, each_listed_pair, shortest_cover, to_word }
 
-test "covers, join and meet agree with a search of all small ranges" {
-  all = all_ranges(each(1..=3))
-  for a in all {
-    for b in all {
-      expect a.range.covers(b.range) == b.words.all(word => a.words.has(word))
-      expect a.range.join(b.range) == shortest_cover(all, a.words + b.words)
-      expect a.range.meet(b.range) == shortest_cover(all, a.words.filter(word => b.words.has(word)))
-    }
-  }
-}
-
-test "short ranges of wide words join and meet in the shortest range" {
-  each_short_pair((width, a, b) => {
+test "covers is exact, and ranges join and meet in the shortest range" {
+  each_listed_pair((width, a, b) => {
     words = a.words + b.words
     constants = words.map(word => Range.constant(width, word))
-    expect a.range.join(b.range) == wide_cover(width, words)
-    expect Range.join_all(width, constants) == wide_cover(width, words)
-    expect a.range.meet(b.range) == wide_cover(width, a.words.filter(word => b.words.has(word)))
+    expect a.range.covers(b.range) == b.words.all(word => a.words.has(word))
+    expect a.range.join(b.range) == shortest_cover(width, words)
+    expect Range.join_all(width, constants) == shortest_cover(width, words)
+    expect a.range.meet(b.range) == shortest_cover(width, a.words.filter(word => b.words.has(word)))
   })
 }
 
@@ -41,13 +31,13 @@ test "ranges that overlap at both ends join to everything, and meet in the short
   expect a.meet(b) == b
 }
 
-test "join_all agrees with a search of all small ranges" {
+test "join_all gives the shortest range for any three small ones" {
   all = all_ranges(3)
   a = all[each(0..all.size)]
   for b in all {
     for c in all {
       joined = Range.join_all(3, [a.range, b.range, c.range])
-      expect joined == shortest_cover(all, a.words + b.words + c.words)
+      expect joined == shortest_cover(3, a.words + b.words + c.words)
     }
   }
 }
@@ -61,7 +51,7 @@ test "join_all gives the shortest range for many, in any order" (stretches: List
     for step in 0..length { words.push_unique(to_word(first + step, 8)) }
   }
 
-  expect Range.join_all(8, ranges) == wide_cover(8, words)
+  expect Range.join_all(8, ranges) == shortest_cover(8, words)
 }
 
 test "join_all leaves open the gap that joining in order would close" {

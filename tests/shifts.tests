@@ -1,7 +1,7 @@
 import wordrange { Outcome, Range, Reading }
 import ./model {
-  Listed, Run, all_ranges, each_listed_pair, each_sample_pair, expect_all_allowed, expect_allowed,
-  to_number, wide_outcome,
+  Listed, Run, all_ranges, best_outcome, each_listed_pair, each_sample_pair, expect_all_allowed,
+  expect_allowed, to_number,
 }
 
 // A count of the width or more is tried as every distance that a machine might make of it.
@@ -89,7 +89,7 @@ test "a right shift by a constant gives the shortest range, even across a seam" 
   each_listed_pair((width, a, _) => {
     for distance in 0..width {
       runs = a.numbers(reading).map(x => Run.of(x.floor_div(i128(1) << distance), width, reading))
-      expect a.range.shift_right(Range.constant(8, distance), reading) == wide_outcome(width, runs)
+      expect a.range.shift_right(Range.constant(8, distance), reading) == best_outcome(width, runs)
     }
   })
 }
