@@ -1,7 +1,13 @@
 // Whole loops, worked through as README.md says.
 import random
 import ./tests/model { Listed, Run, all_ranges, each_sample_pair, expect_allowed, to_number }
+import ./tests/operators { Operator, is_true }
 import ./wordrange { Comparison, Outcome, Reading, Width }
+
+// What's left of i where `i comparison limit` holds.
+fn assuming(i: Range, comparison: Comparison, limit: Range, reading: Reading) -> Range {
+  i.assume(comparison, limit, reading)?.0 else Range.empty(i.width)
+}
 
 // for (i = start; i comparison limit; i += step)
 data Loop {
@@ -13,25 +19,21 @@ data Loop {
   offer: Range? = none,
 }
 
-fn Loop.assuming(self, comparison: Comparison, head: Range) -> Range {
-  head.assume(comparison, @limit, @reading)?.0 else Range.empty(head.width)
-}
-
 fn Loop.head(self) -> Range {
   var rounds = 0
   loop_head(@start, @offer, head => {
     rounds += 1
     if rounds > 4 { panic("the head changed more than three times") }
-    @assuming(@comparison, head).add(@step, @reading).range
+    assuming(head, @comparison, @limit, @reading).add(@step, @reading).range
   })
 }
 
 // What the counter can be in the body.
-fn Loop.counter(self) -> Range { @assuming(@comparison, @head()) }
+fn Loop.counter(self) -> Range { assuming(@head(), @comparison, @limit, @reading) }
 
 fn Loop.sum(self) -> Outcome { @counter().add(@step, @reading) }
 
-fn Loop.after(self) -> Range { @assuming(@comparison.negated(), @head()) }
+fn Loop.after(self) -> Range { assuming(@head(), @comparison.negated(), @limit, @reading) }
 
 fn int32(number: Int) -> Range { Range.constant(32, number) }
 
@@ -201,58 +203,18 @@ test "a counter that ends by != keeps the bounds that are offered, even across a
   })
 }
 
-type Operator = add | subtract | multiply | bit_and | bit_xor | remainder
-
-fn Operator.outcome(self, a: Range, b: Range, reading: Reading) -> Outcome {
-  match self {
-    :add => a.add(b, reading)
-    :subtract => a.subtract(b, reading)
-    :multiply => a.multiply(b, reading)
-    :bit_and => a.bit_and(b)
-    :bit_xor => a.bit_xor(b)
-    :remainder => a.remainder(b, reading)
-  }
-}
-
-// Returns none if the machine traps.
-fn Operator.exact(self, x: Int, y: Int) -> Int? {
-  match self {
-    :add => x + y
-    :subtract => x - y
-    :multiply => x * y
-    :bit_and => x & y
-    :bit_xor => x ^ y
-    :remainder if y == 0 => none
-    :remainder => x % y
-  }
-}
-
-fn compares(x: i128, comparison: Comparison, y: i128) -> Bool {
-  match comparison {
-    :equal => x == y
-    :not_equal => x != y
-    :less => x < y
-    :less_or_equal => x <= y
-    :greater => x > y
-    :greater_or_equal => x >= y
-  }
-}
-
 // while (i comparison limit) { i = i operator operand; ... }
 data DrawnLoop {
   width: Width,
   comparison: Comparison,
-  limit: Int,
-  body: List<(Operator, Int)>,
+  limit: i128,
+  body: List<(Operator, i128)>,
   reading: Reading,
 }
 
-fn DrawnLoop.assuming(self, comparison: Comparison, head: Range) -> Range {
-  head.assume(comparison, Range.constant(@width, @limit), @reading)?.0 else Range.empty(@width)
-}
-
 fn DrawnLoop.outcomes(self, head: Range) -> List<Outcome> {
-  var i = @assuming(@comparison, head), outcomes = List<Outcome>()
+  limit = Range.constant(@width, @limit)
+  var i = assuming(head, @comparison, limit, @reading), outcomes = List<Outcome>()
   for (operator, operand) in @body {
     outcome = operator.outcome(i, Range.constant(@width, operand), @reading)
     outcomes.push(outcome)
@@ -265,15 +227,16 @@ fn DrawnLoop.outcomes(self, head: Range) -> List<Outcome> {
 // Really runs one pass, and returns the word that comes back to the head, if any does.
 fn DrawnLoop.expect_pass_allowed(self, word: u64, head: Range) -> u64? {
   expect head.has(word)
-  if not compares(to_number(word, @width, @reading), @comparison, @limit) {
-    expect @assuming(@comparison.negated(), head).has(word)
+  if not is_true(to_number(word, @width, @reading), @comparison, @limit) {
+    limit = Range.constant(@width, @limit)
+    expect assuming(head, @comparison.negated(), limit, @reading).has(word)
     return none
   }
 
   var i = word
   for at, outcome in @outcomes(head) {
     (operator, operand) = @body[at]
-    exact = try operator.exact(Int(to_number(i, @width, @reading)), operand)
+    exact = try operator.exact(to_number(i, @width, @reading), operand)
     run = Run.of(exact, @width, @reading)
     expect_allowed(outcome, run)
     i = run.word
@@ -296,7 +259,8 @@ fn pick<T: Copy>(edit rng: random.Rng, items: [T]) -> T { items[rng.below(items.
 test "a drawn loop has every value and overflow of its real runs, whatever is offered" {
   (width, reading) = (each(1..=5), each(Reading.all))
   ranges = all_ranges(width)
-  numbers = List.filled_by(1 << width, word => Int(to_number(u64(word), width, reading)))
+  numbers = Listed(width, 0, 1 << width).numbers(reading)
+  operators: List<Operator> = [:add, :subtract, :multiply, :bit_and, :bit_xor, :remainder]
   var rng = random.new(1)
   for _ in 0..2000 {
     // This favors short ranges, since a long one leaves few words to lose.
@@ -304,7 +268,7 @@ test "a drawn loop has every value and overflow of its real runs, whatever is of
     offer = ranges[rng.below(ranges.size) >> rng.below(width + 1)]
     (comparison, limit) = (pick(edit rng, Comparison.all), pick(edit rng, numbers))
     body =
-      List.filled_by(1 + rng.below(3), _ => (pick(edit rng, Operator.all), pick(edit rng, numbers)))
+      List.filled_by(1 + rng.below(3), _ => (pick(edit rng, operators), pick(edit rng, numbers)))
 
     drawn = DrawnLoop { width, comparison, limit, body, reading }
     head = loop_head(entry.range, offer.range, i => drawn.outcomes(i)[body.size - 1].range)
@@ -316,7 +280,7 @@ test "a drawn loop has every value and overflow of its real runs, whatever is of
 test "a loop inside another is worked afresh in each of the outer one's rounds" {
   inner = count_to_100(:less)
   head = loop_head(int32(0), none, i => {
-    plus_one(Loop { ..inner, limit: inner.assuming(:less, i) }.after()).range
+    plus_one(Loop { ..inner, limit: assuming(i, :less, int32(100), :signed) }.after()).range
   })
 
   expect head == Range(32, 0, 100)

@@ -4,23 +4,12 @@ import ./model {
   Listed, all_ranges, each_listed_pair, each_sample_pair, shortest_cover, span_size, to_number,
   to_word,
 }
+import ./operators { Operator }
 
-type Operator = bit_and | bit_or | bit_xor
+const bitwise_operators: List<Operator> = [:bit_and, :bit_or, :bit_xor]
 
-fn Operator.on_words(self, x: u64, y: u64) -> u64 {
-  match self {
-    :bit_and => x & y
-    :bit_or => x | y
-    :bit_xor => x ^ y
-  }
-}
-
-fn Operator.outcome(self, a: Range, b: Range) -> Outcome {
-  match self {
-    :bit_and => a.bit_and(b)
-    :bit_or => a.bit_or(b)
-    :bit_xor => a.bit_xor(b)
-  }
+fn real_word(x: u64, operator: Operator, y: u64) -> u64 {
+  u64(operator.exact(x, y) else panic("no bitwise operator traps"))
 }
 
 // It has to give the range with its operands in either order, and set no flag.
@@ -41,7 +30,7 @@ fn cut_at_seams(listed: Listed) -> List<List<u64>> {
 }
 
 fn all_results(xs: [u64], operator: Operator, ys: [u64]) -> List<u64> {
-  xs.flat_map(x => ys.map(y => operator.on_words(x, y)))
+  xs.flat_map(x => ys.map(y => real_word(x, operator, y)))
 }
 
 // What an operation should give, found by trying every pair of words.
@@ -65,7 +54,7 @@ fn draw_listed(edit rng: random.Rng, width: Width) -> Listed {
 }
 
 test "a result is the shortest cover of what each pair of parts can give" {
-  operator = each(Operator.all)
+  operator = each(bitwise_operators)
   each_listed_pair((_, a, b) => {
     expect_gives(a.range, operator, b.range, expected_range(a, operator, b))
   })
@@ -80,7 +69,7 @@ test "a result is the shortest cover of what each pair of parts can give" {
 }
 
 test "a result has every real word, and is no longer than their plain interval" {
-  (operator, reading) = (each(Operator.all), each(Reading.all))
+  (operator, reading) = (each(bitwise_operators), each(Reading.all))
   each_listed_pair((width, a, b) => {
     range = operator.outcome(a.range, b.range).range
     results = all_results(a.words, operator, b.words)
@@ -90,9 +79,9 @@ test "a result has every real word, and is no longer than their plain interval" 
 }
 
 test "a long range keeps every result, and constants give a constant, at any width" {
-  operator = each(Operator.all)
+  operator = each(bitwise_operators)
   each_sample_pair((width, a, b) => {
-    word = operator.on_words(a.word, b.word)
+    word = real_word(a.word, operator, b.word)
     expect operator.outcome(a.range, b.range).range.has(word)
     expect_gives(a.constant(), operator, b.constant(), Range(width, word, word))
   })
@@ -155,7 +144,7 @@ test "bitwise operations at the widest and the narrowest width" {
 }
 
 test "an empty operand gives the empty range" {
-  expect_gives(Range.empty(8), each(Operator.all), byte(255), Range.empty(8))
+  expect_gives(Range.empty(8), each(bitwise_operators), byte(255), Range.empty(8))
 }
 
 test "a narrower operand can give a result outside the wider one's, and so a new flag" {

@@ -1,14 +1,6 @@
 import wordrange { Comparison, Range, Reading }
 import ./model { Listed, each_listed_pair, each_sample_pair, shortest_cover, to_number }
-
-fn is_true(x: i128, comparison: Comparison, y: i128) -> Bool {
-  if x < y { return comparison is :less | :less_or_equal | :not_equal }
-  if x > y {
-    return comparison is :greater | :greater_or_equal | :not_equal
-  }
-
-  comparison is :equal | :less_or_equal | :greater_or_equal
-}
+import ./operators { is_true }
 
 fn best_narrowing(original: Range, words: [u64]) -> Range {
   best = shortest_cover(original.width, words)
