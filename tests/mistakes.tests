@@ -17,7 +17,7 @@ fn each_range(width: Width) -> Range {
 }
 
 test "mixing widths panics" {
-  (width, other_width) = each((32, 64), (64, 32))
+  (width, other_width) = each((8, 16), (32, 64), (64, 32))
   (a, b, reading) = (each_range(width), each_range(other_width), each(Reading.all))
   expect_refused(() => a.covers(b))
   expect_refused(() => a.join(b))
@@ -32,14 +32,6 @@ test "mixing widths panics" {
   expect_refused(() => a.bit_or(b))
   expect_refused(() => a.bit_xor(b))
   for comparison in Comparison.all { expect_refused(() => a.assume(comparison, b, reading)) }
-}
-
-test "an empty range of bytes panics when a 16-bit range widens it" {
-  expect_refused(() => Range.empty(8).widen(Range(16, 3, 4)))
-}
-
-test "an empty range of bytes xor a 16-bit range panics" {
-  expect_refused(() => Range.empty(8).bit_xor(Range(16, 3, 4)))
 }
 
 test "join_all panics at a range of another width, wherever it is" {
