@@ -1,7 +1,8 @@
-// README.md's way to work a loop. Callers can't import this file. It's here so that the advice is
-// checked as closely as the package's calls are.
+// README.md's way to work a loop, and all that's proved about it: for any body, for several
+// variables, and for a whole counting loop. Callers can't import this file. It's here so that the
+// advice is checked as closely as the package's calls are.
 
-import ./wordrange { Range }
+import ./wordrange { Comparison, Range }
 
 // The range at a loop's head. `round` takes a head, and gives the range that comes back to it.
 pub fn loop_head(entry: Range, offer: Range?, round: fn(Range) -> Range) -> Range {
@@ -93,4 +94,105 @@ pub proof fn tightening_keeps_every_variable(
 
 spec fn each_holds(ranges: [Range], words: [u64]) -> Bool {
   ranges.size == words.size and every at, range in ranges { range.holds(words[at]) }
+}
+
+// What a checker finds for `for (; i comparison limit; i += step)`.
+pub data CountingLoop { body: Range, may_overflow: Bool, after: Range }
+
+// Whatever it offers, a checker misses nothing that a counting loop really does.
+pub fn work_counting_loop(
+  entry: Range,
+  offer: Range?,
+  comparison: Comparison,
+  limit: i32,
+  step: i32,
+) -> CountingLoop {
+  require entry.width == 32, (offer else entry).width == 32
+  claim terminates
+  claim every run: List<i32> {
+    if is_counting_run(run, entry, comparison, limit, step) {
+      every i in run {
+        if comparison.holds(i, limit) {
+          result.body.has(u32.wrap(i))
+            and (result.may_overflow or i32.min_value() <= i + step <= i32.max_value())
+        } else {
+          result.after.has(u32.wrap(i))
+        }
+      }
+    }
+  }
+
+  steps = Range.constant(32, step)
+  prove steps.holds_number(step, :signed)
+  tightened = loop_head(entry, offer, head => {
+    back = counter_where(head, comparison, limit).add(steps, :signed).range
+    prove every run: List<i32> {
+      if is_counting_run(run, entry, comparison, limit, step)
+          and head.covers(entry)
+          and head.covers(back) {
+        every i in run { entry.join(back).holds_number(i, :signed) }
+      }
+    } by {
+      settled_head_keeps_counter(run, entry, comparison, limit, step, head, back)
+    }
+
+    back
+  })
+
+  body = counter_where(tightened, comparison, limit)
+  CountingLoop {
+    body,
+    may_overflow: body.add(steps, :signed).may_overflow,
+    after: counter_where(tightened, comparison.negated(), limit),
+  }
+}
+
+fn counter_where(head: Range, comparison: Comparison, limit: i32) -> Range {
+  require head.width == 32
+  claim result.width == 32
+  claim every i: i32 {
+    if head.holds_number(i, :signed) and comparison.holds(i, limit) {
+      result.holds_number(i, :signed)
+    }
+  }
+
+  head.assume(comparison, Range.constant(32, limit), :signed)?.0 else Range.empty(32)
+}
+
+// Whether these are values that the counter really has at the loop's head, in order from its first.
+spec fn is_counting_run(
+  run: [i32],
+  entry: Range,
+  comparison: Comparison,
+  limit: i32,
+  step: i32,
+) -> Bool {
+  run.size > 0 and entry.has(u32.wrap(run[0])) and every at in 1..run.size {
+    comparison.holds(run[at - 1], limit) and run[at] == run[at - 1] +% step
+  }
+}
+
+proof fn settled_head_keeps_counter(
+  run: [i32],
+  entry: Range,
+  comparison: Comparison,
+  limit: i32,
+  step: i32,
+  head: Range,
+  back: Range,
+) {
+  require entry.width == 32, head.width == 32, is_counting_run(run, entry, comparison, limit, step)
+  require back
+    == counter_where(head, comparison, limit).add(Range.constant(32, step), :signed).range
+  require head.covers(entry), head.covers(back)
+  claim every i in run { entry.join(back).holds_number(i, :signed) }
+
+  prove Range.constant(32, step).holds_number(step, :signed)
+  prove every i: i32 {
+    if head.has(u32.wrap(i)) and comparison.holds(i, limit) { back.has(u32.wrap(i +% step)) }
+  } by {
+    prove back.holds_wrapped(i + step)
+  }
+
+  prove every at in 0..run.size { head.has(u32.wrap(run[at])) }
 }
