@@ -1,8 +1,7 @@
-// Tests of a word's masked bits, and the nearest words that pass them, among all 64-bit words.
+// Narrowing a range by assuming that a test of its masked bits holds, and finding the nearest words
+// that pass such a test.
 
-part proofs/matches
-
-import ./stretch { Stretch, part_holds, smeared, smears_to }
+part of wordrange
 
 // Whether a word's masked bits have to equal a pattern, or differ from it.
 pub type Equality = equal | not_equal
@@ -14,13 +13,105 @@ pub spec fn Equality.holds(self, x: u64, y: u64) -> Bool {
   }
 }
 
-// The test `(word & mask) == pattern`, or `(word & mask) != pattern`.
-pub data BitTest { mask: u64, equality: Equality, pattern: u64 } where pattern & mask == pattern
+// What's left of this range if `(self & mask) equality pattern` holds, or none if it can't.
+//
+// That's the shortest range that has every word that passes. A tie goes to this range, and then to
+// the lower first word. As with assume, it may have some words that this one didn't.
+pub fn Range.assume_masked(self, mask: u64, equality: Equality, pattern: u64) -> Range? {
+  require mask <= max_word(@width) and pattern <= max_word(@width)
+  claim (result is none)
+    == every word: u64 { not (@holds(word) and equality.holds(word & mask, pattern)) }
 
-pub spec fn BitTest.passes(self, word: u64) -> Bool { @equality.holds(word & @mask, @pattern) }
+  claim if result is some(left) {
+    left.keeps_passing(self, mask, equality, pattern) and left.narrows(self)
+  }
+
+  claim every rival: Range {
+    if result is some(left) and rival.keeps_passing(self, mask, equality, pattern) {
+      if left == self { left.size() <= rival.size() } else { left.is_or_beats(rival) }
+    }
+  }
+
+  if @is_empty() { return none }
+  if pattern & mask != pattern {
+    return if equality is :equal { none } else { self }
+  }
+
+  narrowed = @sifted(MaskTest { mask, equality, pattern })
+  if narrowed.is_empty() { return none }
+  if narrowed.size() < @size() { narrowed } else { self }
+}
+
+// The shortest range that has the words that pass, with the same rule for ties as join.
+fn Range.sifted(self, test: MaskTest) -> Range {
+  proved require @has_words and test.mask <= max_word(@width)
+  claim result.keeps_passing(self, test.mask, test.equality, test.pattern)
+  claim every rival: Range {
+    if rival.keeps_passing(self, test.mask, test.equality, test.pattern) {
+      result.is_or_beats(rival)
+    }
+  } by {
+    other_gaps_are_no_better(result, rival, self, test)
+  }
+
+  claim result.is_empty() == every word: u64 { not (@holds(word) and test.passes(word)) }
+
+  [from_first, from_zero] = @stretches()
+  [a, b] = test.sift(from_first)
+  [c, d] = test.sift(from_zero)
+  ranges = [
+    Range.of_part(@width, a),
+    Range.of_part(@width, b),
+    Range.of_part(@width, c),
+    Range.of_part(@width, d),
+  ]
+  prove every at in 0..4 {
+    ranges[at] == Range.of_part(@width, test.sift(@stretches()[at / 2])[at % 2])
+  }
+
+  Range.join_all(@width, ranges)
+}
+
+// The range's words, cut in two if it wraps.
+fn Range.stretches(self) -> [Stretch?; 2] {
+  proved require @has_words
+
+  [
+    Stretch { low: @first, high: @highest_word() },
+    if @wraps() { Stretch { low: 0, high: @last } } else { none },
+  ]
+}
+
+fn Range.of_part(width: Width, part: Stretch?) -> Range {
+  proved require part_fits(part, width)
+  claim result.width == width
+  claim every word: u64 { result.holds(word) == part_holds(part, word) }
+
+  Stretch { low, high } = part else return Range.empty(width)
+  Range(width, low, high)
+}
+
+// Whether it holds each word of another range that passes a test.
+spec fn Range.keeps_passing(
+  self,
+  other: Range,
+  mask: u64,
+  equality: Equality,
+  pattern: u64,
+) -> Bool {
+  @width == other.width and every word: u64 {
+    if other.holds(word) and equality.holds(word & mask, pattern) { @holds(word) }
+  }
+}
+
+// The test `(word & mask) == pattern`, or `(word & mask) != pattern`. It has no width, so its
+// methods look among all 64-bit words.
+data MaskTest { mask: u64, equality: Equality, pattern: u64 } where pattern & mask == pattern
+
+spec fn MaskTest.passes(self, word: u64) -> Bool { @equality.holds(word & @mask, @pattern) }
 
 // The most words in a row that fail, if any word passes.
-pub spec fn BitTest.longest_gap(self) -> Int {
+spec fn MaskTest.longest_gap(self) -> Int {
   match @equality {
     :equal => @mask
     :not_equal => bits_below(@mask) + 1
@@ -29,7 +120,7 @@ pub spec fn BitTest.longest_gap(self) -> Int {
 
 // Up to two parts of a stretch, which have all of its words that pass. They may have gaps of words
 // that fail, but not the gap that the shortest range leaves out.
-pub fn BitTest.sift(self, stretch: Stretch?) -> [Stretch?; 2] {
+fn MaskTest.sift(self, stretch: Stretch?) -> [Stretch?; 2] {
   claim every word: u64 {
     if part_holds(stretch, word) and @passes(word) {
       part_holds(result[0], word) or part_holds(result[1], word)
@@ -56,13 +147,13 @@ pub fn BitTest.sift(self, stretch: Stretch?) -> [Stretch?; 2] {
 }
 
 // Whether both ends of a part pass, and are in a stretch.
-pub spec fn BitTest.ends_pass(self, part: Stretch?, stretch: Stretch?) -> Bool {
+spec fn MaskTest.ends_pass(self, part: Stretch?, stretch: Stretch?) -> Bool {
   Stretch { low, high } = part else return true
   @passes(low) and @passes(high) and part_holds(stretch, low) and part_holds(stretch, high)
 }
 
 // From the least word of a stretch that passes to the greatest, or none if no word does.
-fn BitTest.trim(self, stretch: Stretch) -> Stretch? {
+fn MaskTest.trim(self, stretch: Stretch) -> Stretch? {
   claim @ends_pass(result, stretch)
 
   claim every word: u64 {
@@ -77,7 +168,7 @@ fn BitTest.trim(self, stretch: Stretch) -> Stretch? {
 }
 
 // What's on either side of the first run of matches, in a stretch whose ends don't match.
-fn BitTest.cut_at_first_run(self, stretch: Stretch) -> [Stretch?; 2] {
+fn MaskTest.cut_at_first_run(self, stretch: Stretch) -> [Stretch?; 2] {
   proved require @equality is :not_equal and @passes(stretch.low) and @passes(stretch.high)
 
   start = next_match(stretch.low, @mask, @pattern) else return [stretch, none]
@@ -88,10 +179,10 @@ fn BitTest.cut_at_first_run(self, stretch: Stretch) -> [Stretch?; 2] {
 }
 
 // The test that a word's complement passes, if the word passes this one.
-fn BitTest.flipped(self) -> BitTest { BitTest { ..self, pattern: @pattern ^ @mask } }
+fn MaskTest.flipped(self) -> MaskTest { MaskTest { ..self, pattern: @pattern ^ @mask } }
 
 // The first word from a start that passes.
-pub fn BitTest.next(self, start: u64) -> u64? {
+fn MaskTest.next(self, start: u64) -> u64? {
   claim if result is some(found) { @passes(found) and start <= found <= start + @longest_gap() }
   claim every word: u64 {
     if start <= word and @passes(word) { result is some(found) and found <= word }

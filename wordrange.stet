@@ -6,8 +6,8 @@
 
 pub module
 
-part arithmetic, bit_tests, bitwise, comparisons, division, resizing, seams, sets, shifts, widening
-part proofs/bitwise, proofs/covers, proofs/gaps, proofs/sources, proofs/spans
+part arithmetic, bitwise, comparisons, division, masks, resizing, seams, sets, shifts, widening
+part proofs/bitwise, proofs/covers, proofs/masks, proofs/sources, proofs/spans
 
 must not panic
 
@@ -18,9 +18,9 @@ import ./lemmas {
   multiples_are_a_step_apart, product_is_between, products_wrap_alike, quotient_grows,
   shift_clears_low_bits, sums_wrap_alike, whole_turns,
 }
-import ./masks { BitTest }
 import ./stretch {
-  BitOperation, Stretch, only_varying_bits_vary, part_holds, smears_to, varying_bits_all_vary,
+  BitOperation, Stretch, only_varying_bits_vary, part_holds, smeared, smears_to,
+  varying_bits_all_vary,
 }
 import ./words {
   fits, greatest_number, halved, least_number, max_word, next_number, number_of, read_word,
@@ -30,7 +30,6 @@ import ./words {
 pub type Width = words.Width
 pub type Reading = words.Reading
 pub type Interval = interval.Interval
-pub type Equality = masks.Equality
 
 // The words from first up to last, passing from the largest word to 0 if last is the lower.
 // Each set of words is stored in one way, so `==` compares the sets.

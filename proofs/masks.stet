@@ -1,8 +1,9 @@
-// Lemmas that show that a bit test's range leaves out the best gap between the words that pass.
+// Lemmas for masks.stet. A narrowed range leaves out the best gap between the words that pass, and
+// the search for the next of those words skips none.
 
 part of wordrange
 
-spec fn Range.covers_sifted(self, range: Range, test: BitTest) -> Bool {
+spec fn Range.covers_sifted(self, range: Range, test: MaskTest) -> Bool {
   require range.has_words
 
   @width == range.width and every i in 0..2, j in 0..2 {
@@ -11,7 +12,7 @@ spec fn Range.covers_sifted(self, range: Range, test: BitTest) -> Bool {
 }
 
 // A rival may leave out a gap that's inside a part. Then some cover of all the parts is as good.
-proof fn other_gaps_are_no_better(best: Range, rival: Range, range: Range, test: BitTest) {
+proof fn other_gaps_are_no_better(best: Range, rival: Range, range: Range, test: MaskTest) {
   require range.has_words, test.mask <= max_word(range.width), best.width == range.width
   require rival.keeps_passing(range, test.mask, test.equality, test.pattern)
   require every cover: Range {
@@ -41,7 +42,7 @@ proof fn other_gaps_are_no_better(best: Range, rival: Range, range: Range, test:
   }
 }
 
-proof fn gap_is_inside(rival: Range, part: Stretch, test: BitTest) {
+proof fn gap_is_inside(rival: Range, part: Stretch, test: MaskTest) {
   require part.high <= max_word(rival.width), test.passes(part.low), test.passes(part.high)
   require every word: u64 {
     if part.holds(word) and test.passes(word) { rival.holds(word) }
@@ -55,7 +56,7 @@ proof fn gap_is_inside(rival: Range, part: Stretch, test: BitTest) {
 }
 
 // From the least word of a width that matches to the greatest.
-spec fn all_matches(width: Width, test: BitTest) -> Range {
+spec fn all_matches(width: Width, test: MaskTest) -> Range {
   opaque
 
   require test.mask <= max_word(width)
@@ -79,4 +80,44 @@ proof fn free_bits_add_up(word: u64, mask: u64, width: Width) {
   claim if word <= max_word(width) and mask <= max_word(width) {
     word - (word & mask) <= max_word(width) - mask
   }
+}
+
+proof fn complement_passes_flipped(test: MaskTest, word: u64) {
+  claim test.flipped().passes(~word) == test.passes(word)
+}
+
+// Words are alike once masked, until counting up carries into the mask's lowest bit.
+proof fn run_of_matches(start: u64, mask: u64) {
+  spec end = start | bits_below(mask)
+  claim start <= end <= start + bits_below(mask) by bits
+  claim every word: u64 {
+    if start <= word <= end { word & mask == start & mask }
+  } by bits
+
+  claim end == u64.max_value() or (end +% 1) & mask != start & mask by bits
+  claim if (start -% 1) & mask != start & mask { end == start + bits_below(mask) } by bits
+}
+
+proof fn mending_gives_a_match(start: u64, mask: u64, pattern: u64, wrong: u64) {
+  require pattern & mask == pattern, smears_to((start & mask) ^ pattern, wrong)
+
+  spec (set, filled) = ((start & ~wrong) | pattern, start | mask | wrong)
+  spec carried = ((filled +% 1) & ~mask) | pattern
+  claim if start & mask <= pattern {
+    set & mask == pattern and start <= set <= start + mask
+  } by bits
+
+  claim if start & mask > pattern and filled != u64.max_value() {
+    carried & mask == pattern and start <= carried <= start + mask
+  } by bits
+}
+
+proof fn no_match_is_skipped(start: u64, mask: u64, pattern: u64, wrong: u64, word: u64) {
+  require start <= word, word & mask == pattern, smears_to((start & mask) ^ pattern, wrong)
+
+  spec filled = start | mask | wrong
+  claim if start & mask <= pattern { (start & ~wrong) | pattern <= word } by bits
+  claim if start & mask > pattern {
+    filled != u64.max_value() and ((filled +% 1) & ~mask) | pattern <= word
+  } by bits
 }
