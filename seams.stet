@@ -51,21 +51,6 @@ fn Range.unrolled(self) -> Interval {
   }
 }
 
-// Where one of the range's numbers is in its unrolled interval.
-spec fn Range.unrolled_number(self, number: Int, reading: Reading) -> Int {
-  opaque
-
-  claim if @holds_number(number, reading) {
-    @unrolled().holds(result) and word_of(result, @width) == word_of(number, @width)
-  } by {
-    whole_turns(number, 1, @width)
-    whole_turns(number, -1, @width)
-  }
-
-  if number < @unrolled().low { return number + (1 << @width) }
-  if number > @unrolled().high { number - (1 << @width) } else { number }
-}
-
 fn Range.of_interval(width: Width, numbers: Interval) -> Range {
   Range.of_numbers(width, numbers.low, numbers.high)
 }

@@ -1,6 +1,6 @@
 // Stretches of words that don't wrap, and what their bits can be. Nothing here depends on a width.
 
-part proofs/bits
+part proofs/stretch
 
 // The words from low to high, including both.
 pub data Stretch { low: u64, high: u64 } where low <= high

@@ -7,7 +7,8 @@
 pub module
 
 part arithmetic, bitwise, comparisons, division, masks, resizing, seams, sets, shifts, widening
-part proofs/bitwise, proofs/covers, proofs/masks, proofs/sources, proofs/spans
+part proofs/arithmetic, proofs/bitwise, proofs/comparisons, proofs/division, proofs/masks
+part proofs/resizing, proofs/seams, proofs/sets, proofs/shifts
 
 must not panic
 

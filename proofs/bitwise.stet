@@ -1,4 +1,4 @@
-// Lemmas that carry facts about a stretch's bits over to a range.
+// Lemmas for bitwise.stet, which carry facts about a stretch's bits over to a range.
 
 part of wordrange
 

@@ -1,4 +1,4 @@
-// Lemmas about the bits of a stretch's words.
+// Lemmas for stretch.stet, about the bits of a stretch's words.
 
 part of stretch
 

@@ -1,64 +1,47 @@
-// Lemmas that compare a result with a span, which is a plain interval that holds its exact numbers.
+// Lemmas for arithmetic.stet. Each word of a sum or a difference really comes out, and products
+// spread no further than their plain interval.
 
 part of wordrange
 
-proof fn span_covers_inner(span: Interval, inner: Interval, width: Width) {
-  require span.holds(inner.low), span.holds(inner.high)
+proof fn sums_leave_no_gap(rival: Range, a: Range, b: Range, reading: Reading) {
+  require a.width == b.width, a.has_words, b.has_words, rival.holds_sums(a, b, reading)
 
-  spec (outer_words, inner_words) =
-    (Range.of_interval(width, span), Range.of_interval(width, inner))
-  claim outer_words.covers(inner_words)
-
-  prove every word: u64 {
-    if inner_words.holds(word) { outer_words.holds(word) }
+  spec sums = a.unrolled().plus(b.unrolled())
+  claim every word: u64 {
+    if Range.of_interval(a.width, sums).holds(word) { rival.holds(word) }
   } by {
-    prove outer_words.holds_wrapped(next_number(inner.low, word, width))
+    // Raise the first operand as far as it goes, and then the second.
+    spec sum = next_number(sums.low, word, a.width)
+    spec u = min(sum - b.unrolled().low, a.unrolled().high)
+    spec (x, y) = (a.rolled_number(u, reading), b.rolled_number(sum - u, reading))
+    sums_wrap_alike(x, y, u, sum - u, a.width)
   }
 }
 
-proof fn span_covers_remainders(
-  span: Interval,
-  quotient: Int,
-  a: Range,
-  b: Range,
-  reading: Reading,
-) {
-  require a.width == b.width, a.divides_as(quotient, span, b, reading)
+proof fn differences_leave_no_gap(rival: Range, a: Range, b: Range, reading: Reading) {
+  require a.width == b.width, a.has_words, b.has_words, rival.holds_differences(a, b, reading)
 
-  spec cover = Range.of_interval(a.width, span)
-  claim cover.covers_divided_parts(a, b, reading, :remainder)
-
-  prove every dividend in a.parts_by_sign(reading), divisor in b.parts_by_sign(reading) {
-    cover.covers(divide_parts(dividend, divisor, :remainder, a.width))
+  spec differences = a.unrolled().minus(b.unrolled())
+  claim every word: u64 {
+    if Range.of_interval(a.width, differences).holds(word) { rival.holds(word) }
   } by {
-    remainders_end_in_span(span, quotient, dividend, divisor, a.width)
+    // Raise the first operand as far as it goes, and then lower the second.
+    spec difference = next_number(differences.low, word, a.width)
+    spec u = min(difference + b.unrolled().high, a.unrolled().high)
+    spec (x, y) = (a.rolled_number(u, reading), b.rolled_number(u - difference, reading))
+    sums_wrap_alike(x, y, u, u - difference, a.width)
   }
 }
 
-// If two parts have just one quotient, the ends of their remainders really come out.
-proof fn remainders_end_in_span(
-  span: Interval,
-  quotient: Int,
-  dividend: Magnitudes?,
-  divisor: Magnitudes?,
-  width: Width,
-) {
-  require every x: i128, y: i128 {
-    if dividend is some(a) and divisor is some(b) and a.holds(x) and b.holds(y) and y != 0 {
-      x / y == quotient and span.holds(x % y)
-    }
-  }
-
-  claim Range.of_interval(width, span).covers(divide_parts(dividend, divisor, :remainder, width))
-
-  if dividend is some(a) and divisor is some(b) and b.high > 0 {
-    spec nonzero = Magnitudes { ..b, low: max(b.low, 1) }
-    spec (near, far) = (a.signed(a.low), a.signed(a.high))
-    spec (small, large) = (b.signed(nonzero.low), b.signed(b.high))
-    prove a.holds(near) and a.holds(far) and b.holds(small) and b.holds(large)
-    division_by_magnitudes(near, large)
-    division_by_magnitudes(far, small)
-    span_covers_inner(span, a.remainders(nonzero).numbers(), width)
+internal proof fn negation_swaps_ends(range: Range, reading: Reading) {
+  spec negated = range.negate(reading).range
+  claim negated.has_words == range.has_words
+  claim if range.has_words {
+    negated == Range(
+      range.width,
+      wrap(-i128(range.last), range.width),
+      wrap(-i128(range.first), range.width),
+    )
   }
 }
 
@@ -146,25 +129,5 @@ proof fn close_products_fit(a: Interval, b: Interval, limit: u64) {
     every other_x in [a.low, a.high], other_y in [b.low, b.high] {
       product_gap(x, y, other_x, other_y) < limit
     }
-  }
-}
-
-// The least and the greatest product are both multiples of the least factor, and so is the circle.
-proof fn shifts_leave_a_gap(numbers: Interval, least: Distance, most: Distance, width: Width) {
-  require least <= most <= width
-
-  spec factors = Interval { low: i128(1) << least, high: i128(1) << most }
-  claim if numbers.times(factors) is some(products) and products.size() < 1 << width {
-    products.size() <= (1 << width) - (1 << least) + 1
-  }
-
-  spec (step, ratio, steps_around) = (1 << least, 1 << (most - least), 1 << (width - least))
-  shift_of_sum(least, most - least)
-  shift_of_sum(least, width - least)
-  spec multipliers = [numbers.low, numbers.low * ratio, numbers.high, numbers.high * ratio]
-  prove every i in multipliers, j in multipliers {
-    if i * step - j * step < 1 << width { i * step - j * step <= (1 << width) - step }
-  } by {
-    multiples_are_a_step_apart(i - j, steps_around, step)
   }
 }
