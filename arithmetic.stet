@@ -109,13 +109,13 @@ pub fn Range.abs(self) -> Outcome {
   if @is_empty() { return Outcome.empty(@width) }
 
   // An absolute value is a word's distance around the circle from 0. That only turns at 0 and at
-  // the word opposite, so an extreme that's at neither of those is at one of the range's ends.
-  opposite = wrap(least_number(@width, :signed), @width)
+  // the signed seam, so an extreme that's at neither of those is at one of the range's ends.
+  seam = signed_seam(@width)
   at_first = u64(read_word(@first, @width, :signed).abs())
   at_last = u64(read_word(@last, @width, :signed).abs())
-  may_overflow = @has(opposite)
+  may_overflow = @has(seam)
   nearest = if @has(0) { 0 } else { min(at_first, at_last) }
-  farthest = if may_overflow { opposite } else { max(at_first, at_last) }
+  farthest = if may_overflow { seam } else { max(at_first, at_last) }
   Outcome { range: Range(@width, nearest, farthest), may_overflow }
 }
 

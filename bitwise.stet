@@ -157,8 +157,9 @@ fn Range.parts(self) -> [Stretch?; 3] {
   }
 
   if @is_empty() { return [none, none, none] }
-  lower = Stretch { low: 0, high: max_word(@width) >> 1 }
-  upper = Stretch { low: lower.high + 1, high: max_word(@width) }
+  seam = signed_seam(@width)
+  lower = Stretch { low: 0, high: seam - 1 }
+  upper = Stretch { low: seam, high: max_word(@width) }
   (near, far) = if @first <= lower.high { (lower, upper) } else { (upper, lower) }
   if @first <= @last <= near.high { return [Stretch { low: @first, high: @last }, none, none] }
   start = Stretch { ..near, low: @first }
@@ -173,10 +174,6 @@ spec fn part_fits(part: Stretch?, width: Width) -> Bool {
 // Whether it has two words, with no seam on its way from one to the other.
 spec fn Range.has_in_one_part(self, x: u64, y: u64) -> Bool {
   @holds(x) and @holds(y) and share_a_half(x, y, @width) and (x < @first) == (y < @first)
-}
-
-spec fn share_a_half(x: u64, y: u64, width: Width) -> Bool {
-  max(x, y) < 1 << width and start_of_half(x, width) == start_of_half(y, width)
 }
 
 // Whether it holds every word between two results that come from the same pair of parts.

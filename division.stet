@@ -192,7 +192,7 @@ fn Range.division(self, divisor: Range, reading: Reading, wanted: Wanted) -> Out
   Outcome {
     range: Range.join_all(@width, ranges),
     may_overflow: reading is :signed
-      and @has(u64(1) << (@width - 1))
+      and @has(signed_seam(@width))
       and divisor.has(max_word(@width)),
     may_be_undefined: @has_words and divisor.has(0),
   }

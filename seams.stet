@@ -60,3 +60,26 @@ fn overflows(numbers: Interval, width: Width, reading: Reading) -> Bool {
 
   numbers.low < least_number(width, reading) or numbers.high > greatest_number(width, reading)
 }
+
+// The half of the circle that a word is in, from one seam to the other. For bytes, that's 0 to 127
+// or 128 to 255.
+fn half_around(word: u64, width: Width) -> Stretch {
+  proved require word <= max_word(width)
+  claim result.low == start_of_half(word, width) by { cases width }
+  claim result.high == end_of_half(word, width) by { cases width }
+
+  low_bits = signed_seam(width) - 1  // The top bit says which half a word is in.
+  Stretch { low: word & ~low_bits, high: word | low_bits }
+}
+
+spec fn start_of_half(word: Int, width: Width) -> Int {
+  if word < 1 << (width - 1) { 0 } else { 1 << (width - 1) }
+}
+
+spec fn end_of_half(word: Int, width: Width) -> Int {
+  start_of_half(word, width) + (1 << (width - 1)) - 1
+}
+
+spec fn share_a_half(x: u64, y: u64, width: Width) -> Bool {
+  max(x, y) < 1 << width and start_of_half(x, width) == start_of_half(y, width)
+}

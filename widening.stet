@@ -1,6 +1,4 @@
 // Widening, which lets the range at a loop's head settle in a few rounds.
-//
-// The two seams cut the circle into halves. For bytes, those are 0 to 127 and 128 to 255.
 
 part of wordrange
 
@@ -23,10 +21,8 @@ pub fn Range.widen(self, newer: Range) -> Range {
 
   if @is_empty() { return newer }
   joined = @join(newer)
-  low_bits = max_word(@width) >> 1  // The top bit says which half a word is in.
-  first = if joined.first == @first { @first } else { joined.first & ~low_bits }
-  last = if joined.last == @last { @last } else { joined.last | low_bits }
-  prove last <= max_word(@width) by { cases @width }
+  first = if joined.first == @first { @first } else { half_around(joined.first, @width).low }
+  last = if joined.last == @last { @last } else { half_around(joined.last, @width).high }
 
   // Ends that have passed each other make a stretch that goes more than once around.
   if joined.wraps() and first <= last { return Range.full(@width) }
@@ -37,14 +33,6 @@ spec fn Range.widens_to(self, word: Int, joined: Range) -> Bool {
   joined.holds(word)
     or (joined.first != @first and start_of_half(joined.first, @width) <= word < joined.first)
     or (joined.last != @last and joined.last < word <= end_of_half(joined.last, @width))
-}
-
-spec fn start_of_half(word: Int, width: Width) -> Int {
-  if word < 1 << (width - 1) { 0 } else { 1 << (width - 1) }
-}
-
-spec fn end_of_half(word: Int, width: Width) -> Int {
-  start_of_half(word, width) + (1 << (width - 1)) - 1
 }
 
 // A limit on how many more times widening can change a range. Once it has words, each change puts

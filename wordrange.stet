@@ -25,7 +25,7 @@ import ./stretch {
 }
 import ./words {
   fits, greatest_number, halved, least_number, max_word, next_number, number_of, read_word,
-  word_count, word_of, wrap,
+  signed_seam, word_count, word_of, wrap,
 }
 
 pub type Width = words.Width

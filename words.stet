@@ -42,6 +42,14 @@ pub fn greatest_number(width: Width, reading: Reading) -> i128 {
   }
 }
 
+// The first word past the signed seam, which is 128 for bytes. It stands for the least signed
+// number, and has only its top bit set. The first word past the unsigned seam is always 0.
+pub fn signed_seam(width: Width) -> u64 {
+  claim 2 * result == 1 << width
+
+  wrap(least_number(width, :signed), width)
+}
+
 // The number that a word stands for.
 pub fn read_word(word: u64, width: Width, reading: Reading) -> i128 {
   require word <= max_word(width)
