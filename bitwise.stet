@@ -107,7 +107,7 @@ fn Range.combined(self, other: Range, operation: BitOperation) -> Range {
     no_span_is_shorter(result, self, operation, other)
   }
 
-  (lefts, rights) = (@parts(), other.parts())
+  (lefts, rights) = (@parts(:signed), other.parts(:signed))  // This cuts at both seams.
   var ranges = [Range.empty(@width); 9]  // One for each of the 3 by 3 pairs of parts.
   for at in 0..9 {
     ranges[at] = combine_parts(lefts[at / 3], rights[at % 3], operation, @width)
@@ -137,43 +137,8 @@ fn combine_parts(left: Stretch?, right: Stretch?, operation: BitOperation, width
   }
 
   (some(a), some(b)) = (left, right) else return Range.empty(width)
-  Stretch { low, high } = a.combined(b, operation)
-  prove every x: u64, y: u64 {
-    if a.holds(x) and b.holds(y) { operation.of(x, y) <= max_word(width) }
-  } by {
-    results_share_a_half(operation, x, y, x, y, width)
-  }
-
-  Range(width, low, high)
-}
-
-// The range's words, cut at both seams. There are three parts if it comes back to the half of the
-// circle that it starts in.
-fn Range.parts(self) -> [Stretch?; 3] {
-  claim every part in result { part_fits(part, @width) }
-  claim every x: u64, y: u64 {
-    @has_in_one_part(x, y)
-      == any at in 0..3 { result[at] is some(part) and part.holds(x) and part.holds(y) }
-  }
-
-  if @is_empty() { return [none, none, none] }
-  seam = signed_seam(@width)
-  lower = Stretch { low: 0, high: seam - 1 }
-  upper = Stretch { low: seam, high: max_word(@width) }
-  (near, far) = if @first <= lower.high { (lower, upper) } else { (upper, lower) }
-  if @first <= @last <= near.high { return [Stretch { low: @first, high: @last }, none, none] }
-  start = Stretch { ..near, low: @first }
-  if far.low <= @last <= far.high { return [start, Stretch { ..far, high: @last }, none] }
-  [start, far, Stretch { ..near, high: @last }]
-}
-
-spec fn part_fits(part: Stretch?, width: Width) -> Bool {
-  if part is some(stretch) { stretch.high <= max_word(width) } else { true }
-}
-
-// Whether it has two words, with no seam on its way from one to the other.
-spec fn Range.has_in_one_part(self, x: u64, y: u64) -> Bool {
-  @holds(x) and @holds(y) and share_a_half(x, y, @width) and (x < @first) == (y < @first)
+  proof combined_part_fits(a, operation, b, width)
+  Range.of_part(width, a.combined(b, operation))
 }
 
 // Whether it holds every word between two results that come from the same pair of parts.

@@ -56,7 +56,7 @@ fn Range.sifted(self, test: MaskTest) -> Range {
 
   claim result.is_empty() == every word: u64 { not (@holds(word) and test.passes(word)) }
 
-  [from_first, from_zero] = @stretches()
+  [from_first, from_zero, _] = @parts(:unsigned)
   [a, b] = test.sift(from_first)
   [c, d] = test.sift(from_zero)
   ranges = [
@@ -66,29 +66,10 @@ fn Range.sifted(self, test: MaskTest) -> Range {
     Range.of_part(@width, d),
   ]
   prove every at in 0..4 {
-    ranges[at] == Range.of_part(@width, test.sift(@stretches()[at / 2])[at % 2])
+    ranges[at] == Range.of_part(@width, test.sift(@parts(:unsigned)[at / 2])[at % 2])
   }
 
   Range.join_all(@width, ranges)
-}
-
-// The range's words, cut in two if it wraps.
-fn Range.stretches(self) -> [Stretch?; 2] {
-  proved require @has_words
-
-  [
-    Stretch { low: @first, high: @highest_word() },
-    if @wraps() { Stretch { low: 0, high: @last } } else { none },
-  ]
-}
-
-fn Range.of_part(width: Width, part: Stretch?) -> Range {
-  proved require part_fits(part, width)
-  claim result.width == width
-  claim every word: u64 { result.holds(word) == part_holds(part, word) }
-
-  Stretch { low, high } = part else return Range.empty(width)
-  Range(width, low, high)
 }
 
 // Whether it holds each word of another range that passes a test.

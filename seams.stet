@@ -1,4 +1,10 @@
-// The ways to turn a range into intervals of exact numbers, and back.
+// The ways to take a range off the circle so that it can be worked on, and to put a result back.
+//
+// An Interval has exact numbers, which may be negative or too large for a word. A Stretch has
+// words, and so has bits. For a new operation, choose by what its results depend on:
+// - If they wrap along with the operands, as sums and products do, use `unrolled`. It needs no cut.
+// - If they follow the order of the numbers, as right shifts do, use `pieces`.
+// - If they depend on signs or bits, as quotients and masks do, use `parts`.
 
 part of wordrange
 
@@ -32,6 +38,56 @@ pub fn Range.pieces(self, reading: Reading) -> [Interval?; 2] {
 
 spec fn piece_holds(piece: Interval?, number: Int) -> Bool {
   piece is some(numbers) and numbers.holds(number)
+}
+
+// The range's words, cut into parts that don't wrap and whose numbers have one sign. So :unsigned
+// cuts at just the unsigned seam, and :signed cuts at both. The third part is only for a signed
+// range that comes back to the half of the circle that it starts in.
+// It's inline so that a caller with a fixed reading doesn't pay for the other.
+inline fn Range.parts(self, reading: Reading) -> [Stretch?; 3] {
+  claim every part in result { part_fits(part, @width) }
+  claim every x: u64, y: u64 {
+    if reading is :signed {
+      @has_in_one_part(x, y)
+        == any at in 0..3 { result[at] is some(part) and part.holds(x) and part.holds(y) }
+    }
+  }
+
+  if @is_empty() { return [none, none, none] }
+  if reading is :unsigned {
+    if not @wraps() { return [Stretch { low: @first, high: @last }, none, none] }
+    return [Stretch { low: @first, high: max_word(@width) }, Stretch { low: 0, high: @last }, none]
+  }
+
+  near = half_around(@first, @width)
+  far = half_around(max_word(@width) - @first, @width)  // A complement is in the other half.
+  if @first <= @last <= near.high { return [Stretch { low: @first, high: @last }, none, none] }
+  start = Stretch { ..near, low: @first }
+  if far.low <= @last <= far.high { return [start, Stretch { ..far, high: @last }, none] }
+  [start, far, Stretch { ..near, high: @last }]
+}
+
+// It's inline because assume_masked is measurably slower with four calls of it.
+inline fn Range.of_part(width: Width, part: Stretch?) -> Range {
+  proved require part_fits(part, width)
+  claim result.width == width
+  claim every word: u64 { result.holds(word) == part_holds(part, word) }
+
+  Stretch { low, high } = part else return Range.empty(width)
+  Range(width, low, high)
+}
+
+spec fn part_holds(part: Stretch?, word: u64) -> Bool {
+  part is some(stretch) and stretch.holds(word)
+}
+
+spec fn part_fits(part: Stretch?, width: Width) -> Bool {
+  if part is some(stretch) { stretch.high <= max_word(width) } else { true }
+}
+
+// Whether it has two words, with no seam on its way from one to the other.
+spec fn Range.has_in_one_part(self, x: u64, y: u64) -> Bool {
+  @holds(x) and @holds(y) and share_a_half(x, y, @width) and (x < @first) == (y < @first)
 }
 
 // One interval that wraps to exactly this range, which isn't empty. Of all those that do, it's the

@@ -7,10 +7,6 @@ pub data Stretch { low: u64, high: u64 } where low <= high
 
 pub spec fn Stretch.holds(self, word: u64) -> Bool { @low <= word <= @high }
 
-pub spec fn part_holds(part: Stretch?, word: u64) -> Bool {
-  part is some(stretch) and stretch.holds(word)
-}
-
 pub type BitOperation = bit_and | bit_or | bit_xor
 
 pub spec fn BitOperation.of(self, x: u64, y: u64) -> u64 {

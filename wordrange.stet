@@ -20,8 +20,7 @@ import ./lemmas {
   shift_clears_low_bits, sums_wrap_alike, whole_turns,
 }
 import ./stretch {
-  BitOperation, Stretch, only_varying_bits_vary, part_holds, smeared, smears_to,
-  varying_bits_all_vary,
+  BitOperation, Stretch, only_varying_bits_vary, smeared, smears_to, varying_bits_all_vary,
 }
 import ./words {
   fits, greatest_number, halved, least_number, max_word, next_number, number_of, read_word,

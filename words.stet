@@ -47,7 +47,7 @@ pub fn greatest_number(width: Width, reading: Reading) -> i128 {
 pub fn signed_seam(width: Width) -> u64 {
   claim 2 * result == 1 << width
 
-  wrap(least_number(width, :signed), width)
+  u64(greatest_number(width, :signed)) + 1
 }
 
 // The number that a word stands for.

@@ -70,11 +70,22 @@ proof fn top_bits_combine(x: u64, y: u64, all_ones: u64) {
   claim x ^ y <= all_ones and (x ^ y > low_bits) == ((x > low_bits) != (y > low_bits)) by bits
 }
 
+proof fn combined_part_fits(a: Stretch, operation: BitOperation, b: Stretch, width: Width) {
+  require part_fits(a, width), part_fits(b, width)
+  claim part_fits(a.combined(b, operation), width)
+
+  prove every x: u64, y: u64 {
+    if a.holds(x) and b.holds(y) { operation.of(x, y) <= max_word(width) }
+  } by {
+    results_share_a_half(operation, x, y, x, y, width)
+  }
+}
+
 spec fn Range.covers_combined_parts(self, a: Range, operation: BitOperation, b: Range) -> Bool {
   require @width == a.width, a.width == b.width
 
   every i in 0..3, j in 0..3 {
-    @covers(combine_parts(a.parts()[i], b.parts()[j], operation, @width))
+    @covers(combine_parts(a.parts(:signed)[i], b.parts(:signed)[j], operation, @width))
   }
 }
 
@@ -90,7 +101,8 @@ proof fn parts_give_the_stretches(rival: Range, a: Range, operation: BitOperatio
         rival.holds(word)
       }
     } by {
-      spec (left, right) = (a.parts()[a.part_with(x, u)], b.parts()[b.part_with(y, v)])
+      spec (left, right) =
+        (a.parts(:signed)[a.part_with(x, u)], b.parts(:signed)[b.part_with(y, v)])
       prove combine_parts(left, right, operation, a.width).holds(word)
     }
   }
@@ -99,9 +111,9 @@ proof fn parts_give_the_stretches(rival: Range, a: Range, operation: BitOperatio
     rival.covers_combined_parts(a, operation, b)
   } by {
     prove every i in 0..3, j in 0..3 {
-      rival.covers(combine_parts(a.parts()[i], b.parts()[j], operation, a.width))
+      rival.covers(combine_parts(a.parts(:signed)[i], b.parts(:signed)[j], operation, a.width))
     } by {
-      if a.parts()[i] is some(left) and b.parts()[j] is some(right) {
+      if a.parts(:signed)[i] is some(left) and b.parts(:signed)[j] is some(right) {
         rival_holds_stretch(rival, a, operation, b, left, right)
       }
     }
@@ -113,10 +125,11 @@ spec fn Range.part_with(self, x: u64, y: u64) -> Int {
 
   claim 0 <= result < 3
   claim if @has_in_one_part(x, y) {
-    @parts()[result] is some(part) and part.holds(x) and part.holds(y)
+    @parts(:signed)[result] is some(part) and part.holds(x) and part.holds(y)
   }
 
-  @parts().find_where(part => part is some(stretch) and stretch.holds(x) and stretch.holds(y))
+  @parts(:signed)
+      .find_where(part => part is some(stretch) and stretch.holds(x) and stretch.holds(y))
     else 0
 }
 

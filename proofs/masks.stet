@@ -7,7 +7,7 @@ spec fn Range.covers_sifted(self, range: Range, test: MaskTest) -> Bool {
   require range.has_words
 
   @width == range.width and every i in 0..2, j in 0..2 {
-    @covers(Range.of_part(@width, test.sift(range.stretches()[i])[j]))
+    @covers(Range.of_part(@width, test.sift(range.parts(:unsigned)[i])[j]))
   }
 }
 
@@ -23,9 +23,9 @@ proof fn other_gaps_are_no_better(best: Range, rival: Range, range: Range, test:
 
   prove every i in 0..2, j in 0..2 {
     best.is_or_beats(rival)
-      or rival.covers(Range.of_part(range.width, test.sift(range.stretches()[i])[j]))
+      or rival.covers(Range.of_part(range.width, test.sift(range.parts(:unsigned)[i])[j]))
   } by {
-    spec parts = test.sift(range.stretches()[i])
+    spec parts = test.sift(range.parts(:unsigned)[i])
     if parts[j] is some(part) {
       gap_is_inside(rival, part, test)
       if test.equality is :equal {
