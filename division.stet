@@ -1,5 +1,5 @@
-// Quotients and remainders. Each operand is cut at both seams, into parts whose numbers all have
-// one sign, and the results for each pair of parts are joined.
+// Quotients and remainders. Each operand is cut into parts whose numbers all have one sign, and the
+// results for each pair of parts are joined.
 
 part of wordrange
 
@@ -169,14 +169,14 @@ fn Range.division(self, divisor: Range, reading: Reading, wanted: Wanted) -> Out
     }
   }
 
-  (dividends, divisors) = (@parts_by_sign(reading), divisor.parts_by_sign(reading))
-  var ranges = [Range.empty(@width); 16]  // One for each of the 4 by 4 pairs of parts.
-  for at in 0..16 {
-    ranges[at] = divide_parts(dividends[at / 4], divisors[at % 4], wanted, @width)
+  (dividends, divisors) = (@magnitudes(reading), divisor.magnitudes(reading))
+  var ranges = [Range.empty(@width); 9]  // One for each of the 3 by 3 pairs of parts.
+  for at in 0..9 {
+    ranges[at] = divide_parts(dividends[at / 3], divisors[at % 3], wanted, @width)
   }
 
-  prove every i in 0..4, j in 0..4 {
-    ranges[4 * i + j] == divide_parts(dividends[i], divisors[j], wanted, @width)
+  prove every i in 0..3, j in 0..3 {
+    ranges[3 * i + j] == divide_parts(dividends[i], divisors[j], wanted, @width)
   }
 
   prove if @is_empty() or divisor.is_empty() or divisor.only_word() == 0 {
@@ -205,13 +205,13 @@ spec fn Range.covers_divided_parts(
   reading: Reading,
   wanted: Wanted,
 ) -> Bool {
-  @width == a.width
-    and every dividend in a.parts_by_sign(reading), divisor in b.parts_by_sign(reading) {
-      @covers(divide_parts(dividend, divisor, wanted, @width))
-    }
+  @width == a.width and every dividend in a.magnitudes(reading), divisor in b.magnitudes(reading) {
+    @covers(divide_parts(dividend, divisor, wanted, @width))
+  }
 }
 
-// Numbers of one sign, whose distances from 0 run from low to high.
+// Numbers of one sign, whose distances from 0 run from low to high. Division reads a part this way,
+// so that one rule does for every pair of signs, and it only has to divide u64s.
 type Magnitudes { is_negative: Bool, low: u64, high: u64 } where low <= high
 
 spec fn Magnitudes.holds(self, number: Int) -> Bool {
@@ -222,38 +222,34 @@ spec fn Magnitudes.signed(self, magnitude: u64) -> i128 {
   if @is_negative { -i128(magnitude) } else { magnitude }
 }
 
-// The range's numbers, cut at both seams.
-fn Range.parts_by_sign(self, reading: Reading) -> [Magnitudes?; 4] {
+// The numbers that each of its parts stands for.
+fn Range.magnitudes(self, reading: Reading) -> [Magnitudes?; 3] {
   claim every x: i128 {
     if @holds_number(x, reading) {
-      any at in 0..4 { result[at] is some(part) and part.holds(x) }
+      any at in 0..3 { result[at] is some(part) and part.holds(x) }
     }
   }
 
   claim every x: i128 {
-    every at in 0..4 {
+    every at in 0..3 {
       if result[at] is some(part) and part.holds(x) { @holds_number(x, reading) }
     }
   }
 
-  [lower, upper] = @pieces(reading)
-  [nonnegative_part(lower), negative_part(lower), nonnegative_part(upper), negative_part(upper)]
+  [a, b, c] = @parts(reading)
+  [
+    Magnitudes.of_part(@width, a, reading),
+    Magnitudes.of_part(@width, b, reading),
+    Magnitudes.of_part(@width, c, reading),
+  ]
 }
 
-fn nonnegative_part(piece: Interval?) -> Magnitudes? {
-  proved require if piece is some(numbers) { numbers.is_word_sized() }
+fn Magnitudes.of_part(width: Width, part: Stretch?, reading: Reading) -> Magnitudes? {
+  proved require part_fits(part, width)
 
-  Interval { low, high } = try piece
-  if high < 0 { return none }
-  Magnitudes { is_negative: false, low: u64(max(low, 0)), high: u64(high) }
-}
-
-fn negative_part(piece: Interval?) -> Magnitudes? {
-  proved require if piece is some(numbers) { numbers.is_word_sized() }
-
-  Interval { low, high } = try piece
-  if low >= 0 { return none }
-  Magnitudes { is_negative: true, low: u64(-min(high, -1)), high: u64(-low) }
+  Stretch { low, high } = try part
+  if low <= greatest_number(width, reading) { return Magnitudes { is_negative: false, low, high } }
+  Magnitudes { is_negative: true, low: max_word(width) - high + 1, high: max_word(width) - low + 1 }
 }
 
 spec fn parts_divide_into(

@@ -6,7 +6,7 @@ proof fn rival_covers_quotients(rival: Range, a: Range, b: Range, reading: Readi
   require a.width == b.width, b.size() == 1, rival.holds_quotients(a, b, reading)
   claim rival.covers_divided_parts(a, b, reading, :quotient)
 
-  prove every dividend in a.parts_by_sign(reading), divisor in b.parts_by_sign(reading) {
+  prove every dividend in a.magnitudes(reading), divisor in b.magnitudes(reading) {
     rival.covers(divide_parts(dividend, divisor, :quotient, a.width))
   } by {
     quotients_leave_no_gap(rival, dividend, divisor)
@@ -51,7 +51,7 @@ proof fn span_covers_remainders(
   spec cover = Range.of_interval(a.width, span)
   claim cover.covers_divided_parts(a, b, reading, :remainder)
 
-  prove every dividend in a.parts_by_sign(reading), divisor in b.parts_by_sign(reading) {
+  prove every dividend in a.magnitudes(reading), divisor in b.magnitudes(reading) {
     cover.covers(divide_parts(dividend, divisor, :remainder, a.width))
   } by {
     remainders_end_in_span(span, quotient, dividend, divisor, a.width)
