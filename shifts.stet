@@ -12,6 +12,9 @@ pub fn Range.shift_left(self, count: Range, reading: Reading) -> Outcome {
     if @holds_number(x, reading) and count.holds(n) and may_shift_by(n, distance, @width) {
       result.allows(x * (1 << distance), reading) and (result.may_be_undefined or n < @width)
     }
+  } by {
+    shift_is_a_product(self, count, x, n, distance, reading)
+    shift_clears_low_bits(x, distance, @width)
   }
 
   claim result.may_be_undefined == (not @is_empty() and not count.is_all_below(@width))
@@ -24,11 +27,17 @@ pub fn Range.shift_left(self, count: Range, reading: Reading) -> Outcome {
   // It's no longer than the plain interval from the least exact result to the greatest.
   claim every span: Interval {
     if @left_shifts_are_in(span, count, reading) { result.range.size() <= span.size() }
+  } by {
+    span_limits_left_shift(span, self, count, reading)
   }
 
   // Nor than the stretch from 0 to the last word that ends in as many zeros as the least count.
   claim if count.bounds(:unsigned) is some(counts) and counts.high < @width {
     result.range.size() <= (1 << @width) - (1 << counts.low) + 1
+  } by {
+    if count.bounds(:unsigned) is some(counts) {
+      shifts_leave_a_gap(@unrolled(), Int(counts.low), Int(counts.high), @width)
+    }
   }
 
   (some(bounds), some(counts)) =
@@ -38,41 +47,8 @@ pub fn Range.shift_left(self, count: Range, reading: Reading) -> Outcome {
   products = @times(factors)
   may_overflow = products_overflow(bounds, factors, @width, reading)
 
-  prove products.is_full() or products.size() <= (1 << @width) - (1 << least) + 1 by {
-    shifts_leave_a_gap(@unrolled(), least, most, @width)
-  }
-
-  prove every x: i128, distance: Distance {
-    if @holds_number(x, reading) and least <= distance <= most {
-      products.holds_wrapped(x * (1 << distance))
-        and (may_overflow or fits(x * (1 << distance), @width, reading))
-    }
-  } by {
-    // Each shift is a product with one of the factors.
-    prove bounds.holds(x) and factors.holds(i128(1) << distance)
-  }
-
   // Even products that go all the way around end in zero bits.
   multiples = Range(@width, 0, u64(word_count(@width) - factors.low))
-  prove every x: i128, distance: Distance {
-    if least <= distance { multiples.holds_wrapped(x * (1 << distance)) }
-  } by {
-    shift_clears_low_bits(x, distance, @width)
-  }
-
-  // Some count really shifts by each of the two extremes.
-  prove count.holds(u64(counts.low)) and count.holds(u64(counts.high))
-  prove may_shift_by(counts.high, most, @width)
-  prove may_shift_by(counts.low, least, @width) or may_shift_by(counts.high, least, @width)
-  prove every span: Interval {
-    if @left_shifts_are_in(span, count, reading) and span.size() < 1 << @width {
-      products.size() <= span.size()
-    }
-  } by {
-    corners_limit_spread(span, bounds, factors)
-    unrolling_limits_spread(self, bounds, factors, span.size(), reading)
-  }
-
   Outcome {
     range: if products.is_full() { multiples } else { products },
     may_overflow,
@@ -95,6 +71,8 @@ pub fn Range.shift_right(self, count: Range, reading: Reading) -> Outcome {
   // It's no longer than the plain interval from the least result to the greatest.
   claim every span: Interval {
     if @right_shifts_are_in(span, count, reading) { result.range.size() <= span.size() }
+  } by {
+    span_covers_right_shifts(span, self, count, reading)
   }
 
   // Shifting by a constant gives the shortest range, even if this one crosses a seam.
@@ -102,6 +80,8 @@ pub fn Range.shift_right(self, count: Range, reading: Reading) -> Outcome {
     if count.only_word() is some(n) and n < @width and rival.holds_halves(self, n, reading) {
       result.range.is_or_beats(rival)
     }
+  } by {
+    rival_covers_halves(rival, self, Int(count.first), reading)
   }
 
   if @is_empty() { return Outcome.empty(@width) }
@@ -110,25 +90,6 @@ pub fn Range.shift_right(self, count: Range, reading: Reading) -> Outcome {
   [lower, upper] = @pieces(reading)
   from_lower = shift_piece_right(lower, least, most, @width)
   from_upper = shift_piece_right(upper, least, most, @width)
-
-  prove every span: Interval {
-    if @right_shifts_are_in(span, count, reading) {
-      Range.of_interval(@width, span).covers(from_lower)
-        and Range.of_interval(@width, span).covers(from_upper)
-    }
-  } by {
-    prove count.holds(u64(counts.low)) and count.holds(u64(counts.high))
-  }
-
-  prove every rival: Range {
-    if least == most and rival.holds_halves(self, least, reading) {
-      rival.covers(from_lower) and rival.covers(from_upper)
-    }
-  } by {
-    halves_leave_no_gap(rival, lower, least)
-    halves_leave_no_gap(rival, upper, least)
-  }
-
   Outcome { range: from_lower.join(from_upper), may_be_undefined: counts.high >= @width }
 }
 
@@ -192,34 +153,33 @@ fn shift_piece_right(piece: Interval?, least: Distance, most: Distance, width: W
     if ends_shift_into(span, piece, least) and ends_shift_into(span, piece, most) {
       Range.of_interval(width, span).covers(result)
     }
+  } by {
+    if piece is some(numbers) {
+      span_covers_inner(span, right_shifts(numbers, least, most), width)
+    }
   }
 
-  Interval { low, high } = piece else return Range.empty(width)
+  numbers = piece else return Range.empty(width)
+  Range.of_interval(width, right_shifts(numbers, least, most))
+}
+
+// From the least to the greatest number that any of some distances shifts an interval's numbers to.
+fn right_shifts(numbers: Interval, least: Distance, most: Distance) -> Interval {
+  proved require least <= most
+  claim every x: i128, distance: Distance {
+    if numbers.holds(x) and least <= distance <= most { result.holds(halved(x, distance)) }
+  } by {
+    halves_stay_between(numbers, x, least, distance, most)
+  }
+
+  proof halves_stay_between(numbers, numbers.low, least, least, most)
 
   // A longer shift moves a number toward 0 or -1, from either side.
-  lowest = shifted_right(low, if low < 0 { least } else { most })
-  highest = shifted_right(high, if high < 0 { most } else { least })
-  prove every x: i128, distance: Distance {
-    if low <= x <= high and least <= distance <= most { lowest <= halved(x, distance) <= highest }
-  } by {
-    // The number stays between the two ends, and each end between its own two extremes.
-    halving_keeps_order(low, x, distance)
-    halving_keeps_order(x, high, distance)  // It stays under the high end too.
-    halving_shrinks(low, least, distance)
-    halving_shrinks(low, distance, most)
-    halving_shrinks(high, least, distance)  // The same goes for the high end.
-    halving_shrinks(high, distance, most)
+  Interval { low, high } = numbers
+  Interval {
+    low: shifted_right(low, if low < 0 { least } else { most }),
+    high: shifted_right(high, if high < 0 { most } else { least }),
   }
-
-  prove every span: Interval {
-    if span.holds(lowest) and span.holds(highest) {
-      Range.of_interval(width, span).covers(Range.of_numbers(width, lowest, highest))
-    }
-  } by {
-    span_covers_inner(span, Interval { low: lowest, high: highest }, width)
-  }
-
-  Range.of_numbers(width, lowest, highest)
 }
 
 fn shifted_right(number: i128, distance: Distance) -> i128 {
