@@ -140,12 +140,19 @@ spec fn Range.divides_into(
 fn Range.division(self, divisor: Range, reading: Reading, wanted: Wanted) -> Outcome {
   proved require @width == divisor.width
   claim result.range.width == @width
-  claim if @is_empty() or divisor.is_empty() or divisor.only_word() == 0 { result.range.is_empty() }
+  claim if @is_empty() or divisor.is_empty() or divisor.only_word() == 0 {
+    result.range.is_empty()
+  } by {
+    nothing_is_divided(self, divisor, reading, wanted)
+  }
+
   claim result.may_be_undefined == (@has_words and divisor.holds(0))
   claim every x: i128, y: i128 {
     if @holds_number(x, reading) and divisor.holds_number(y, reading) and y != 0 {
       result.range.holds_wrapped(wanted.of(x, y))
     }
+  } by {
+    some_parts_give_result(self, divisor, x, y, reading, wanted)
   }
 
   claim every x: i128, y: i128 {
@@ -161,6 +168,8 @@ fn Range.division(self, divisor: Range, reading: Reading, wanted: Wanted) -> Out
 
   claim every span: Interval {
     if @divides_into(span, divisor, reading, wanted) { result.range.size() <= span.size() }
+  } by {
+    span_covers_divided_parts(span, self, divisor, reading, wanted)
   }
 
   claim every rival: Range {
@@ -169,33 +178,30 @@ fn Range.division(self, divisor: Range, reading: Reading, wanted: Wanted) -> Out
     }
   }
 
-  (dividends, divisors) = (@magnitudes(reading), divisor.magnitudes(reading))
-  var ranges = [Range.empty(@width); 9]  // One for each of the 3 by 3 pairs of parts.
-  for at in 0..9 {
-    ranges[at] = divide_parts(dividends[at / 3], divisors[at % 3], wanted, @width)
-  }
-
-  prove every i in 0..3, j in 0..3 {
-    ranges[3 * i + j] == divide_parts(dividends[i], divisors[j], wanted, @width)
-  }
-
-  prove if @is_empty() or divisor.is_empty() or divisor.only_word() == 0 {
-    Range.empty(@width).covers_each(ranges)
-  }
-
-  prove every span: Interval {
-    if @divides_into(span, divisor, reading, wanted) {
-      Range.of_interval(@width, span).covers_each(ranges)
-    }
-  }
-
   Outcome {
-    range: Range.join_all(@width, ranges),
+    range: Range.join_all(@width, @divided_parts(divisor, reading, wanted)),
     may_overflow: reading is :signed
       and @has(signed_seam(@width))
       and divisor.has(max_word(@width)),
     may_be_undefined: @has_words and divisor.has(0),
   }
+}
+
+// The results for each of the 3 by 3 pairs of parts.
+fn Range.divided_parts(self, divisor: Range, reading: Reading, wanted: Wanted) -> [Range; 9] {
+  claim every range in result { range.width == @width }
+  claim every i in 0..3, j in 0..3 {
+    result[3 * i + j]
+      == divide_parts(@magnitudes(reading)[i], divisor.magnitudes(reading)[j], wanted, @width)
+  }
+
+  (dividends, divisors) = (@magnitudes(reading), divisor.magnitudes(reading))
+  var ranges = [Range.empty(@width); 9]
+  for at in 0..9 {
+    ranges[at] = divide_parts(dividends[at / 3], divisors[at % 3], wanted, @width)
+  }
+
+  ranges
 }
 
 spec fn Range.covers_divided_parts(
@@ -216,10 +222,6 @@ type Magnitudes { is_negative: Bool, low: u64, high: u64 } where low <= high
 
 spec fn Magnitudes.holds(self, number: Int) -> Bool {
   @low <= (if @is_negative { -number } else { number }) <= @high
-}
-
-spec fn Magnitudes.signed(self, magnitude: u64) -> i128 {
-  if @is_negative { -i128(magnitude) } else { magnitude }
 }
 
 // The numbers that each of its parts stands for.
@@ -283,6 +285,10 @@ fn divide_parts(
     if parts_divide_into(span, dividend, divisor, wanted) {
       Range.of_interval(width, span).covers(result)
     }
+  } by {
+    if dividend is some(a) and divisor is some(b) and b.high > 0 {
+      results_end_in_span(span, a, b, wanted, width)
+    }
   }
 
   (some(a), some(b)) = (dividend, divisor) else return Range.empty(width)
@@ -291,22 +297,6 @@ fn divide_parts(
   results = match wanted {
     :quotient => a.quotients(nonzero)
     :remainder => a.remainders(nonzero)
-  }
-
-  prove every span: Interval {
-    if parts_divide_into(span, dividend, divisor, wanted) {
-      Range.of_interval(width, span).covers(Range.of_interval(width, results.numbers()))
-    }
-  } by {
-    // The ends of the results come from the ends of the parts.
-    spec (near, far) = (a.signed(a.low), a.signed(a.high))
-    spec (small, large) = (b.signed(nonzero.low), b.signed(b.high))
-    prove wanted.has_room(span, near, large)
-      and wanted.has_room(span, far, small)
-      and wanted.has_room(span, far, large)
-    division_by_magnitudes(near, large)
-    division_by_magnitudes(far, small)
-    span_covers_inner(span, results.numbers(), width)
   }
 
   Range.of_interval(width, results.numbers())

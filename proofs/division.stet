@@ -2,6 +2,76 @@
 
 part of wordrange
 
+// Which of a range's magnitudes has a number.
+spec fn Range.magnitudes_with(self, x: i128, reading: Reading) -> Int {
+  opaque
+
+  claim 0 <= result < 3
+  claim if @holds_number(x, reading) {
+    @magnitudes(reading)[result] is some(part) and part.holds(x)
+  }
+
+  @magnitudes(reading).find_where(part => part is some(numbers) and numbers.holds(x)) else 0
+}
+
+proof fn some_parts_give_result(
+  a: Range,
+  b: Range,
+  x: i128,
+  y: i128,
+  reading: Reading,
+  wanted: Wanted,
+) {
+  require a.holds_number(x, reading), b.holds_number(y, reading), y != 0
+
+  spec at = 3 * a.magnitudes_with(x, reading) + b.magnitudes_with(y, reading)
+  claim a.divided_parts(b, reading, wanted)[at].holds_wrapped(wanted.of(x, y))
+}
+
+proof fn nothing_is_divided(a: Range, b: Range, reading: Reading, wanted: Wanted) {
+  require a.is_empty() or b.is_empty() or b.only_word() == 0
+  claim Range.empty(a.width).covers_each(a.divided_parts(b, reading, wanted))
+}
+
+proof fn span_covers_divided_parts(
+  span: Interval,
+  a: Range,
+  b: Range,
+  reading: Reading,
+  wanted: Wanted,
+) {
+  require a.divides_into(span, b, reading, wanted)
+  claim Range.of_interval(a.width, span).covers_each(a.divided_parts(b, reading, wanted))
+}
+
+// The ends of two parts' results come from the ends of the parts.
+proof fn results_end_in_span(
+  span: Interval,
+  a: Magnitudes,
+  b: Magnitudes,
+  wanted: Wanted,
+  width: Width,
+) {
+  require b.high > 0, parts_divide_into(span, a, b, wanted)
+
+  spec nonzero = Magnitudes { ..b, low: max(b.low, 1) }
+  spec results = if wanted is :quotient { a.quotients(nonzero) } else { a.remainders(nonzero) }
+  claim Range.of_interval(width, span).covers(Range.of_interval(width, results.numbers()))
+
+  spec (near, far) = (a.signed(a.low), a.signed(a.high))
+  spec (small, large) = (b.signed(nonzero.low), b.signed(b.high))
+  prove wanted.has_room(span, near, large)
+    and wanted.has_room(span, far, small)
+    and wanted.has_room(span, far, large)
+  division_by_magnitudes(near, large)
+  division_by_magnitudes(far, small)
+  span_covers_inner(span, results.numbers(), width)
+}
+
+spec fn Magnitudes.signed(self, magnitude: u64) -> i128 {
+  if @is_negative { -i128(magnitude) } else { magnitude }
+}
+
 proof fn rival_covers_quotients(rival: Range, a: Range, b: Range, reading: Reading) {
   require a.width == b.width, b.size() == 1, rival.holds_quotients(a, b, reading)
   claim rival.covers_divided_parts(a, b, reading, :quotient)
