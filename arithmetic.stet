@@ -11,6 +11,8 @@ pub fn Range.add(self, other: Range, reading: Reading) -> Outcome {
     if @holds_number(x, reading) and other.holds_number(y, reading) {
       result.allows(x + y, reading)
     }
+  } by {
+    sums_wrap_alike(x, y, @unrolled_number(x, reading), other.unrolled_number(y, reading), @width)
   }
 
   // It has no word to spare.
@@ -26,13 +28,6 @@ pub fn Range.add(self, other: Range, reading: Reading) -> Outcome {
 
   (some(a), some(b)) = (@bounds(reading), other.bounds(reading)) else return Outcome.empty(@width)
   range = Range.of_interval(@width, @unrolled().plus(other.unrolled()))
-
-  prove every x: i128, y: i128 {
-    if @holds_number(x, reading) and other.holds_number(y, reading) { range.holds_wrapped(x + y) }
-  } by {
-    sums_wrap_alike(x, y, @unrolled_number(x, reading), other.unrolled_number(y, reading), @width)
-  }
-
   Outcome { range, may_overflow: overflows(a.plus(b), @width, reading) }
 }
 
@@ -43,6 +38,8 @@ pub fn Range.subtract(self, other: Range, reading: Reading) -> Outcome {
     if @holds_number(x, reading) and other.holds_number(y, reading) {
       result.allows(x - y, reading)
     }
+  } by {
+    sums_wrap_alike(x, y, @unrolled_number(x, reading), other.unrolled_number(y, reading), @width)
   }
 
   // It has no word to spare.
@@ -58,13 +55,6 @@ pub fn Range.subtract(self, other: Range, reading: Reading) -> Outcome {
 
   (some(a), some(b)) = (@bounds(reading), other.bounds(reading)) else return Outcome.empty(@width)
   range = Range.of_interval(@width, @unrolled().minus(other.unrolled()))
-
-  prove every x: i128, y: i128 {
-    if @holds_number(x, reading) and other.holds_number(y, reading) { range.holds_wrapped(x - y) }
-  } by {
-    sums_wrap_alike(x, y, @unrolled_number(x, reading), other.unrolled_number(y, reading), @width)
-  }
-
   Outcome { range, may_overflow: overflows(a.minus(b), @width, reading) }
 }
 
@@ -126,6 +116,8 @@ pub fn Range.multiply(self, other: Range, reading: Reading) -> Outcome {
     if @holds_number(x, reading) and other.holds_number(y, reading) {
       result.allows(x * y, reading)
     }
+  } by {
+    products_wrap_alike(x, y, x, other.unrolled_number(y, reading), @width)
   }
 
   claim result.may_overflow != every x: i128, y: i128 {
@@ -136,26 +128,12 @@ pub fn Range.multiply(self, other: Range, reading: Reading) -> Outcome {
   // by its length, since its ends may not fit in an Interval.
   claim every limit: u64 {
     if @products_are_within(limit, other, reading) { result.range.size() <= limit }
+  } by {
+    close_products_stay_close(self, other, limit, reading)
   }
 
   (some(a), some(b)) = (@bounds(reading), other.bounds(reading)) else return Outcome.empty(@width)
   range = @times(other.unrolled())
-
-  prove every x: i128, y: i128 {
-    if @holds_number(x, reading) and other.holds_number(y, reading) { range.holds_wrapped(x * y) }
-  } by {
-    products_wrap_alike(x, y, x, other.unrolled_number(y, reading), @width)
-  }
-
-  prove every limit: u64 {
-    if @products_are_within(limit, other, reading) and limit < 1 << @width { range.size() <= limit }
-  } by {
-    close_corners_limit_spread(a, b, limit)
-    spread_is_symmetric(a, b, limit)
-    unrolling_limits_spread(other, b, a, limit, reading)
-    unrolling_limits_spread(self, a, other.unrolled(), limit, reading)
-  }
-
   Outcome { range, may_overflow: products_overflow(a, b, @width, reading) }
 }
 

@@ -107,25 +107,33 @@ fn Range.combined(self, other: Range, operation: BitOperation) -> Range {
     no_span_is_shorter(result, self, operation, other)
   }
 
-  (lefts, rights) = (@parts(:signed), other.parts(:signed))  // This cuts at both seams.
-  var ranges = [Range.empty(@width); 9]  // One for each of the 3 by 3 pairs of parts.
-  for at in 0..9 {
-    ranges[at] = combine_parts(lefts[at / 3], rights[at % 3], operation, @width)
+  Range.join_all(@width, @combined_parts(other, operation))
+}
+
+// The results for each of the 3 by 3 pairs of parts.
+fn Range.combined_parts(self, other: Range, operation: BitOperation) -> [Range; 9] {
+  proved require @width == other.width
+  claim every range in result { range.width == @width }
+  claim every i in 0..3, j in 0..3 {
+    result[3 * i + j]
+      == combine_parts(@parts(:signed)[i], other.parts(:signed)[j], operation, @width)
   }
 
-  prove every i in 0..3, j in 0..3 {
-    ranges[3 * i + j] == combine_parts(lefts[i], rights[j], operation, @width)
-  }
-
-  prove every rival: Range {
+  claim every rival: Range {
     if rival.width == @width {
-      rival.covers_each(ranges) == rival.holds_stretches(self, operation, other)
+      rival.covers_each(result) == rival.holds_stretches(self, operation, other)
     }
   } by {
     parts_give_the_stretches(rival, self, operation, other)
   }
 
-  Range.join_all(@width, ranges)
+  (lefts, rights) = (@parts(:signed), other.parts(:signed))  // This cuts at both seams.
+  var ranges = [Range.empty(@width); 9]
+  for at in 0..9 {
+    ranges[at] = combine_parts(lefts[at / 3], rights[at % 3], operation, @width)
+  }
+
+  ranges
 }
 
 fn combine_parts(left: Stretch?, right: Stretch?, operation: BitOperation, width: Width) -> Range {

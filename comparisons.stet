@@ -39,7 +39,9 @@ pub fn Range.assume(
 
   claim if result is some((left, right)) { left.narrows(self) and right.narrows(other) }
 
-  claim (result is none) == comparison.never_holds(self, other, reading)
+  claim (result is none) == comparison.never_holds(self, other, reading) by {
+    partnered_word_makes_it_hold(self, comparison, other, reading)
+  }
 
   // No shorter range would do for either side.
   claim every rival: Range {
@@ -61,16 +63,6 @@ pub fn Range.assume(
 
   left = @narrowed_to(other.partners(comparison, reading))
   right = other.narrowed_to(@partners(comparison.mirrored(), reading))
-  prove every word: u64 {
-    if @holds(word) and other.partners(comparison, reading).holds(word) {
-      not comparison.never_holds(self, other, reading)
-    }
-  } by {
-    spec number = read_word(word, @width, reading)
-    prove @holds_number(number, reading)
-      and other.partners(comparison, reading).holds_number(number, reading)
-  }
-
   if left.is_empty() or right.is_empty() { none } else { (left, right) }
 }
 

@@ -54,6 +54,23 @@ spec fn spread_is_under(a: Interval, b: Interval, limit: Int) -> Bool {
 
 spec fn product_gap(x: Int, y: Int, u: Int, v: Int) -> Int { x * y - u * v }
 
+// Unrolling two ranges spreads their products no further than they really go.
+proof fn close_products_stay_close(a: Range, b: Range, limit: u64, reading: Reading) {
+  require a.width == b.width, a.products_are_within(limit, b, reading)
+  claim if a.has_words and b.has_words and limit < 1 << a.width {
+    spread_is_under(a.unrolled(), b.unrolled(), limit)
+  }
+
+  if a.bounds(reading) is some(a_bounds)
+      and b.bounds(reading) is some(b_bounds)
+      and limit < 1 << a.width {
+    close_corners_limit_spread(a_bounds, b_bounds, limit)
+    spread_is_symmetric(a_bounds, b_bounds, limit)
+    unrolling_limits_spread(b, b_bounds, a_bounds, limit, reading)
+    unrolling_limits_spread(a, a_bounds, b.unrolled(), limit, reading)
+  }
+}
+
 proof fn corners_limit_spread(span: Interval, a: Interval, b: Interval) {
   require span.holds(a.low * b.low), span.holds(a.low * b.high)
   require span.holds(a.high * b.low), span.holds(a.high * b.high)
