@@ -309,8 +309,8 @@ fn Magnitudes.quotients(self, divisor: Magnitudes) -> Magnitudes {
   } by {
     // A quotient's magnitude grows with the dividend's, and shrinks with the divisor's.
     division_by_magnitudes(x, y)
-    quotient_grows(@low, divisor.high, max(x, -x), max(y, -y))  // This is the lower bound.
-    quotient_grows(max(x, -x), max(y, -y), @high, divisor.low)  // This is the upper bound.
+    quotient_grows(@low, divisor.high, max(x, -x), max(y, -y))
+    quotient_grows(max(x, -x), max(y, -y), @high, divisor.low)
   }
 
   Magnitudes {

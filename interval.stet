@@ -37,7 +37,7 @@ internal fn Interval.times(self, other: Interval) -> Interval? {
     // Moving one factor at a time to an end shows that the extremes are at the corners.
     product_is_between(@low, x, @high, y)
     product_is_between(other.low, y, other.high, @low)
-    product_is_between(other.low, y, other.high, @high)  // The same goes for the other end.
+    product_is_between(other.low, y, other.high, @high)
   }
 
   spec corners = [@low * other.low, @low * other.high, @high * other.low, @high * other.high]

@@ -125,8 +125,8 @@ pub proof fn bitwise_operations_ignore_order(a: Range, b: Range) {
 
   // Either order gives the same stretches, and they have just one best cover.
   combining_ignores_order(a, :bit_and, b)
-  combining_ignores_order(a, :bit_or, b)   // The same goes for or.
-  combining_ignores_order(a, :bit_xor, b)  // And for xor.
+  combining_ignores_order(a, :bit_or, b)
+  combining_ignores_order(a, :bit_xor, b)
 }
 
 pub proof fn neutral_masks_change_nothing(a: Range) {
@@ -137,8 +137,8 @@ pub proof fn neutral_masks_change_nothing(a: Range) {
 
   // Each part is its own stretch of results, so the range is their best cover.
   neutral_word_keeps_range(a, :bit_and, all_ones)
-  neutral_word_keeps_range(a, :bit_or, zero)   // The same goes for or.
-  neutral_word_keeps_range(a, :bit_xor, zero)  // And for xor.
+  neutral_word_keeps_range(a, :bit_or, zero)
+  neutral_word_keeps_range(a, :bit_xor, zero)
 }
 
 // A checker that clears `table[x & y]` on the package's word lets no index out of the table.

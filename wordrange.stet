@@ -12,7 +12,7 @@ part proofs/resizing, proofs/seams, proofs/sets, proofs/shifts
 
 must not panic
 
-import cost
+import cost  // join_all's claim about its steps uses this, in sets.stet.
 import ./interval
 import ./lemmas {
   division_by_magnitudes, halving_keeps_order, halving_shrinks, low_bits_wrap_alike,
