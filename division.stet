@@ -307,9 +307,13 @@ fn Magnitudes.quotients(self, divisor: Magnitudes) -> Magnitudes {
   claim every x: i128, y: i128 {
     if @holds(x) and divisor.holds(y) { result.holds(x / y) }
   } by {
-    // A quotient's magnitude grows with the dividend's, and shrinks with the divisor's.
+    // The signs only decide the quotient's sign.
     division_by_magnitudes(x, y)
+
+    // No quotient is nearer to 0 than the smallest dividend's by the largest divisor.
     quotient_grows(@low, divisor.high, max(x, -x), max(y, -y))
+
+    // None is further from 0 than the largest dividend's by the smallest divisor.
     quotient_grows(max(x, -x), max(y, -y), @high, divisor.low)
   }
 

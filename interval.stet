@@ -34,9 +34,13 @@ internal fn Interval.times(self, other: Interval) -> Interval? {
   claim every x: i128, y: i128 {
     if @holds(x) and other.holds(y) and result is some(products) { products.holds(x * y) }
   } by {
-    // Moving one factor at a time to an end shows that the extremes are at the corners.
+    // Moving x to one of its ends takes the product furthest, so an extreme is on one of two edges.
     product_is_between(@low, x, @high, y)
+
+    // Along the low edge only y moves, so the products lie between that edge's two corners.
     product_is_between(other.low, y, other.high, @low)
+
+    // The high edge has the other two corners, so no product is beyond all four.
     product_is_between(other.low, y, other.high, @high)
   }
 

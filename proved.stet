@@ -5,7 +5,7 @@
 // Only the steps that prove them use those definitions.
 
 import ./wordrange {
-  Outcome, Range, Reading, combining_ignores_order, negation_swaps_ends, neutral_word_keeps_range,
+  Outcome, Range, Reading, combining_ignores_order, negation_swaps_ends, neutral_words_keep_range,
 }
 
 // A checker can use `==` to see that a loop's range has settled.
@@ -64,8 +64,6 @@ pub proof fn unchecked_division_never_traps(a: Range, b: Range, x: i32, y: i32) 
   require a.width == 32, b.width == 32, a.has(u32.wrap(x)), b.has(u32.wrap(y))
   claim a.divide(b, :signed).may_be_undefined or y != 0
   claim a.divide(b, :signed).may_overflow or x != i32.min_value() or y != -1
-
-  prove a.holds_number(x, :signed) and b.holds_number(y, :signed)
 }
 
 // Nor does one that deletes a branch.
@@ -124,9 +122,7 @@ pub proof fn bitwise_operations_ignore_order(a: Range, b: Range) {
   claim a.bit_xor(b) == b.bit_xor(a)
 
   // Either order gives the same stretches, and they have just one best cover.
-  combining_ignores_order(a, :bit_and, b)
-  combining_ignores_order(a, :bit_or, b)
-  combining_ignores_order(a, :bit_xor, b)
+  combining_ignores_order(a, b)
 }
 
 pub proof fn neutral_masks_change_nothing(a: Range) {
@@ -136,9 +132,7 @@ pub proof fn neutral_masks_change_nothing(a: Range) {
   claim a.bit_xor(zero).range == a
 
   // Each part is its own stretch of results, so the range is their best cover.
-  neutral_word_keeps_range(a, :bit_and, all_ones)
-  neutral_word_keeps_range(a, :bit_or, zero)
-  neutral_word_keeps_range(a, :bit_xor, zero)
+  neutral_words_keep_range(a)
 }
 
 // A checker that clears `table[x & y]` on the package's word lets no index out of the table.

@@ -121,8 +121,8 @@ fn overflows(numbers: Interval, width: Width, reading: Reading) -> Bool {
 // or 128 to 255.
 fn half_around(word: u64, width: Width) -> Stretch {
   proved require word <= max_word(width)
-  claim result.low == start_of_half(word, width) by { cases width }
-  claim result.high == end_of_half(word, width) by { cases width }
+  claim result.low == start_of_half(word, width)
+  claim result.high == end_of_half(word, width)
 
   low_bits = signed_seam(width) - 1  // The top bit says which half a word is in.
   Stretch { low: word & ~low_bits, high: word | low_bits }

@@ -172,8 +172,6 @@ fn right_shifts(numbers: Interval, least: Distance, most: Distance) -> Interval 
     halves_stay_between(numbers, x, least, distance, most)
   }
 
-  proof halves_stay_between(numbers, numbers.low, least, least, most)
-
   // A longer shift moves a number toward 0 or -1, from either side.
   Interval { low, high } = numbers
   Interval {

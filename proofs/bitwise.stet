@@ -207,12 +207,14 @@ proof fn span_holds_between(
   prove span.holds(number) and word_of(number, width) == word
 }
 
-internal proof fn combining_ignores_order(a: Range, operation: BitOperation, b: Range) {
+internal proof fn combining_ignores_order(a: Range, b: Range) {
   require a.width == b.width
-  claim a.combined(b, operation) == b.combined(a, operation)
+  claim every operation: BitOperation { a.combined(b, operation) == b.combined(a, operation) } by {
+    stretches_ignore_order(a.combined(b, operation), a, operation, b)
 
-  stretches_ignore_order(a.combined(b, operation), a, operation, b)
-  stretches_ignore_order(b.combined(a, operation), b, operation, a)
+    // Each result covers the other's stretches, so neither beats the other.
+    stretches_ignore_order(b.combined(a, operation), b, operation, a)
+  }
 }
 
 proof fn stretches_ignore_order(cover: Range, a: Range, operation: BitOperation, b: Range) {
@@ -230,8 +232,21 @@ proof fn stretches_ignore_order(cover: Range, a: Range, operation: BitOperation,
   }
 }
 
-internal proof fn neutral_word_keeps_range(a: Range, operation: BitOperation, b: Range) {
-  require b == Range.constant(a.width, if operation is :bit_and { -1 } else { 0 })
+// The operand with which an operation changes nothing.
+spec fn Range.neutral(width: Width, operation: BitOperation) -> Range {
+  Range.constant(width, if operation is :bit_and { -1 } else { 0 })
+}
+
+internal proof fn neutral_words_keep_range(a: Range) {
+  claim every operation: BitOperation {
+    a.combined(Range.neutral(a.width, operation), operation) == a
+  } by {
+    neutral_word_keeps_range(a, operation, Range.neutral(a.width, operation))
+  }
+}
+
+proof fn neutral_word_keeps_range(a: Range, operation: BitOperation, b: Range) {
+  require b == Range.neutral(a.width, operation)
   claim a.combined(b, operation) == a
 
   spec neutral: u64 = if operation is :bit_and { max_word(a.width) } else { 0 }
@@ -242,7 +257,5 @@ internal proof fn neutral_word_keeps_range(a: Range, operation: BitOperation, b:
     masks_fit(x, a.width)
   }
 
-  prove a.holds_stretches(a, operation, b)
-  prove b.holds(neutral)
   subset_is_no_longer(a, a.combined(b, operation))
 }

@@ -49,7 +49,6 @@ proof fn span_limits_left_shift(span: Interval, range: Range, count: Range, read
 
     // Some count really shifts by each of the two extremes.
     prove count.holds(u64(counts.low)) and count.holds(u64(counts.high))
-    prove may_shift_by(counts.high, most, width)
     prove may_shift_by(counts.low, least, width) or may_shift_by(counts.high, least, width)
     corners_limit_spread(span, bounds, factors)
     unrolling_limits_spread(range, bounds, factors, span.size(), reading)
@@ -72,6 +71,7 @@ proof fn shifts_leave_a_gap(numbers: Interval, least: Distance, most: Distance, 
   prove every i in multipliers, j in multipliers {
     if i * step - j * step < 1 << width { i * step - j * step <= (1 << width) - step }
   } by {
+    // So a spread that falls short of the circle does so by a whole step.
     multiples_are_a_step_apart(i - j, steps_around, step)
   }
 }
@@ -94,6 +94,8 @@ proof fn halves_stay_between(
   }
 
   claim halved(x, distance) <= halved(high, if high < 0 { most } else { least }) by {
+    // A shift keeps numbers in order, so x can't pass the high end, which is greatest at an
+    // extreme.
     halving_keeps_order(x, high, distance)
     halving_shrinks(high, least, distance)
     halving_shrinks(high, distance, most)
