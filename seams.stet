@@ -5,6 +5,7 @@
 // - If they wrap along with the operands, as sums and products do, use `unrolled`. It needs no cut.
 // - If they follow the order of the numbers, as right shifts do, use `pieces`.
 // - If they depend on signs or bits, as quotients and masks do, use `parts`.
+// Division goes on to read each part as Magnitudes, a sign and its distances from 0.
 
 part of wordrange
 
