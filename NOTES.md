@@ -18,6 +18,5 @@
 15. README.md's way of working a loop ends, loses no value that a variable really takes, and misses no real overflow, whatever is offered. The head starts as the range on entry, joined with any offer. Once it has settled, it's tightened just once, to the join of the range on entry and what came back in the last round. The body's ranges and flags, and the range after the loop, come from that head.
 
 ## Other rules
-- A range prints as its first and last words, unsigned, as in `[250, 5]`, or as `empty`. The full range always starts at 0.
+- The full range always starts at 0.
 - `has` is false for a word that's too large for the width.
-- "Narrows" means fewer words, and not a subset. After `x != 5`, assuming `x < 10` gives 0 to 9, which has 5 again. So a fact can be forgotten: after a signed `x != 0` and then `x < 10`, dividing by x is flagged again.

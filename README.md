@@ -1,10 +1,14 @@
 # wordrange
-Ranges of machine integers that may wrap past the largest value, for compilers and checkers that need to know what a fixed-width variable can hold.
+This package tells a compiler or a checker what values a fixed-width integer can hold, even when it overflows. You give it the range of each operand, and it gives you the range of the result, and says whether the operation may overflow or be undefined.
 
-The words of one width, from 1 to 64 bits, form a circle, and a `Range` is a stretch of it. It has no sign of its own: the bytes `[250, 5]` are -6 to 5 when they're read as signed, and 250 to 255 or 0 to 5 when they're read as unsigned.
+It's proved never to leave out a value that the real operation could produce, and never to call an overflow impossible when it isn't. A range can have extra values, so a warning can be a false alarm. [What's proved](#whats-proved) and [What's only tested](#whats-only-tested) give the details.
 
-## Using it
-Add this folder to your project with `stet add DIR local/wordrange`.
+## Getting started
+A *word* is a pattern of 1 to 64 bits. The words of one width form a circle, and a `Range` is one unbroken stretch of it. It prints as its first and last words, unsigned, or as `empty`.
+
+A range has no sign of its own, so most operations take a *reading*, which is `:signed` or `:unsigned`. The bytes `[250, 5]` are -6 to 5 when they're read as signed, and 250 to 255 or 0 to 5 when they're read as unsigned. Each reading has a *seam*, where its greatest number is followed by its least. The two seams cut the circle into halves, which for bytes are 0 to 127 and 128 to 255.
+
+Add this folder to your project with `stet add DIR local/wordrange`. Then keep a range for each variable, apply each of the program's operations to those ranges, and call `assume` at each branch.
 
 ```stet
 import local/wordrange { Range }
@@ -13,11 +17,13 @@ fn main() {
   x = Range(8, 240, 250)  // A byte from 240 to 250.
   ten = Range.constant(8, 10)
 
+  // x + 10 may wrap past 255. Read as signed, x is -16 to -6, and the sum fits.
   sum = x.add(ten, :unsigned)
   Console.print("{sum.range}")  // [250, 4]
   Console.print("{sum.may_overflow}")  // true
   Console.print("{x.add(ten, :signed).may_overflow}")  // false
 
+  // This is what's left of the sum inside `if (sum < 10)`.
   match sum.range.assume(:less, ten, :unsigned) {
     some((small, _)) => Console.print("{small}")  // [0, 4]
     none => Console.print("the sum is never under 10")
@@ -25,21 +31,17 @@ fn main() {
 }
 ```
 
-demo/main.stet works through a small C function, and finds which run-time checks it needs.
+demo/main.stet works through a small C function in this way, and finds which run-time checks it needs.
 
-| To | Call |
-|-|-|
-| Make a range | `Range(width, first, last)` from words, or `Range.of_numbers(width, low, high)` and `Range.constant(width, number)` from numbers, which wrap and may be negative. Also `Range.full(width)` and `Range.empty(width)`. |
-| Read its words | `width`, `size()`, `has(word)`, `ends()`, `only_word()`, `is_empty()`, `is_full()`, `covers(other)` and `==` |
-| Read its numbers | `bounds(reading)` gives the least and the greatest. `pieces(reading)` gives exactly its numbers, in up to two intervals. |
-| Merge paths | `join(other)` gives the shortest range that covers both, and a tie goes to the one whose first word is lower. `Range.join_all(width, ranges)` does the same for many, in the time that it takes to sort them. |
-| Settle a loop | `widen(newer)` joins the two, and moves each end that changed out to the next seam. |
-| Combine facts | `meet(other)` gives the shortest range that has the words that are in both. |
-| Follow a branch | `assume(comparison, other, reading)` gives both sides narrowed, or none if the comparison can't hold. It's `:equal`, `:not_equal`, `:less`, `:less_or_equal`, `:greater` or `:greater_or_equal`, and `negated()` gives the one for the else branch. |
-| Take an absolute value | `abs()` always reads the range as signed. See "Absolute values". |
-| Work with bits | `bit_and`, `bit_or`, `bit_xor(other)` and `bit_not()`. `assume_masked(mask, equality, pattern)` follows a bit test, and `known_bits()` gives the bits that never change. See "Working with bits". |
+## The calls
+- **Make a range** from words with `Range(width, first, last)`, or from numbers with `Range.of_numbers(width, low, high)` and `Range.constant(width, number)`. Numbers wrap, and may be negative. There are also `Range.full(width)` and `Range.empty(width)`.
+- **Read its words** with `width`, `size()`, `has(word)`, `ends()`, `only_word()`, `is_empty()`, `is_full()`, `covers(other)` and `==`.
+- **Read its numbers** with `bounds(reading)`, which gives the least and the greatest, or `pieces(reading)`, which gives exactly its numbers, in up to two intervals.
+- **Follow a branch** with `assume(comparison, other, reading)`, which gives both sides narrowed, or none if the comparison can't hold. A comparison is `:equal`, `:not_equal`, `:less`, `:less_or_equal`, `:greater` or `:greater_or_equal`, and its `negated()` is the one for the else branch.
+- **Merge paths** with `join(other)`, which gives the shortest range that covers both. A tie goes to the one whose first word is lower. `Range.join_all(width, ranges)` does the same for many, in the time that it takes to sort them.
+- **Combine facts** with `meet(other)`, which gives the shortest range that has the words that are in both.
 
-A reading is `:signed` or `:unsigned`. Each operation below takes one, and returns an `Outcome` with the `range` of results, which includes those that wrapped, and the flags `may_overflow` and `may_be_undefined`.
+Each operation in this table returns an `Outcome`. That has the `range` of results, including those that wrapped, and the flags `may_overflow` and `may_be_undefined`. If an operand is empty, so is the result, and no flag is set. [Loops](#working-through-a-loop), [bits](#working-with-bits) and [absolute values](#absolute-values) have their own sections.
 
 | Operation | Does the reading change the range? | It overflows if | It's undefined if |
 |-|-|-|-|
@@ -50,65 +52,20 @@ A reading is `:signed` or `:unsigned`. Each operation below takes one, and retur
 | `truncate(width, reading)` | No | the number doesn't fit the new width | |
 | `extend(width, reading)` | Yes: sign or zero extension | | |
 
-- **The flags describe the machine, and not a language.** C leaves more undefined than they report. See "Checking a left shift in C".
-- Division rounds toward 0. A zero divisor adds no word to the range, so if your machine gives it a result, join that in when `may_be_undefined` is set.
-- A shift's count is a range of any width, read as unsigned. One that's too large is taken as every count from 0 to the width, which covers machines that mask it and those that shift every bit out.
-- If an operand is empty, so is the result, and no flag is set.
-- Mixing widths is a caller's mistake, and panics. So does a width outside 1 to 64, making a range from words that don't fit or from `low` above `high`, testing with a mask or a pattern that doesn't fit, truncating to a wider width or extending to a narrower one. Each panics even if a range is empty. But `==` never panics: ranges of different widths are just unequal.
-
 An operation takes about 10 to 100 ns on 64-bit ranges, however long they are and whatever the mask (bench/main.stet). Division, and, or and xor take up to 200 ns when both ranges cross both seams.
 
-## Checking a left shift in C
-On a machine, the signed `-1 << 1` is -2, so it sets no flag. But C leaves a left shift of any negative number undefined, even by 0. **A C checker has to look at the left operand's signed bounds, as well as at both flags:**
-
-```stet
-import local/wordrange { Range }
-
-// Whether C may leave `x << count` undefined, for a signed x.
-fn c_shift_may_be_undefined(x: Range, count: Range) -> Bool {
-  if count.is_empty() { return false }  // The shift never runs.
-  shifted = x.shift_left(count, :signed)
-  may_be_negative = x.bounds(:signed) is some(bounds) and bounds.low < 0
-  may_be_negative or shifted.may_overflow or shifted.may_be_undefined
-}
-
-fn main() {
-  (minus_one, one) = (Range.constant(32, -1), Range.constant(32, 1))
-  shifted = minus_one.shift_left(one, :signed)
-  Console.print("{shifted.range}")  // [4294967294, 4294967294]
-  Console.print("{shifted.may_overflow or shifted.may_be_undefined}")  // false
-
-  Console.print("{c_shift_may_be_undefined(minus_one, one)}")  // true
-  Console.print("{c_shift_may_be_undefined(Range.of_numbers(32, -3, 5), one)}")  // true
-  Console.print("{c_shift_may_be_undefined(Range.of_numbers(32, 0, 5), one)}")  // false
-}
-```
-
-Apply C's integer promotions first, with `extend`, so that a `uint8_t` is a signed `int` from 0 to 255. If the left operand is still unsigned after that, only `may_be_undefined` matters, since C lets it wrap.
-
-## Absolute values
-`abs()` takes no reading, and returns an `Outcome` with exactly the absolute values of a range's signed numbers. An empty operand gives the empty range, and `may_be_undefined` is never set.
-
-**Look at `may_overflow` before you drop a test for a negative result.** As on a machine, the least signed number overflows and wraps to itself, so the byte -128 gives -128, which is the word 128. If the operand has that number, so does the result, and the flag is set. For any other operand, the result lies within 0 to the greatest signed number, and no flag is set.
-
-```stet
-import local/wordrange { Range }
-
-fn main() {
-  small = Range.of_numbers(32, -1000, 1000).abs()
-  Console.print("{small.range} {small.may_overflow}")  // [0, 1000] false
-  Console.print("{small.range.remainder(Range.constant(32, 16), :signed).range}")  // [0, 15]
-
-  any_byte = Range.full(8).abs()
-  Console.print("{any_byte.range} {any_byte.may_overflow}")  // [0, 128] true
-}
-```
+## What to watch for
+- **A caller's mistake panics, even if a range is empty.** The mistakes are mixing widths, giving a width outside 1 to 64, making a range from words that don't fit or from `low` above `high`, testing with a mask or a pattern that doesn't fit, truncating to a wider width and extending to a narrower one. But `==` never panics: ranges of different widths are just unequal.
+- **The flags describe the machine, and not a language.** C leaves more undefined than they report, such as [a left shift of a negative number](#checking-a-left-shift-in-c).
+- **Division rounds toward 0, and a zero divisor adds no word to the range,** as on a machine that traps. If your machine gives it a result, as ARM and RISC-V do, join that in when `may_be_undefined` is set.
+- **A shift's count is a range of any width, read as unsigned.** One that's too large is taken as every count from 0 to the width, which covers machines that mask it and those that shift every bit out.
+- **A range can't have a hole in its middle.** Assuming `x != 0` leaves -5 to 5 as it was, so dividing by x is still flagged.
+- **A narrowed range has fewer words, but may have new ones.** After `x != 5`, assuming an unsigned `x < 10` gives 0 to 9, which has 5 again. So a fact can be forgotten: after a signed `x != 0` and then `x < 10`, dividing by x is flagged again.
+- **A result is short, even where that loosens its bounds.** The bytes 0 to 1 times 200 give `[200, 0]`. That's shorter than 0 to 200, but its unsigned `bounds` are 0 to 255, so adding 10 is flagged though it can't overflow.
+- **Knowing more can add a warning.** A narrower operand can give a result that isn't inside the wider one's, and so a new flag at a later step. That loses no real word, but don't expect a checker's warnings only to shrink as it learns more. The unsigned `(x & 240) + 15` is cleared for any byte x, but flagged if x is 255 or 0. The and then gives `[240, 0]`, which goes by way of 241 to 255, and those do overflow.
 
 ## Working through a loop
-With `join`, the range at a loop's head can grow by one word in each round. `head.widen(newer)` jumps ahead to a seam instead, and takes no reading. The seams are just before word 0 and just before the least signed number's word, so they cut the circle into halves: 0 to 127 and 128 to 255, for bytes.
-- If `head` is empty, the result is `newer`.
-- Otherwise it starts from their `join`. If the join's last word isn't `head`'s, it moves up to the end of its half. If its first word isn't `head`'s, it moves down to the start of its half. An end that's already there stays. So the bytes `[5, 5]` widened by `[6, 6]` are `[5, 127]`.
-- If the stretch then goes all the way round, or further, the result is the full range.
+A loop's *head* is the point just before its condition. With `join`, the range there can grow by one word in each round. `head.widen(newer)` jumps ahead to a seam instead, and takes no reading.
 
 Work a loop in four steps. `loop_head`, below, takes the first three.
 1. **Start** the head as the range on entry. You may also *offer* a range of the same width, such as one from the loop's own constants. The head then starts as the join of the offer and the range on entry.
@@ -150,30 +107,25 @@ fn main() {
   Console.print("{body} {body.add(one, :signed).may_overflow}")  // [0, 99] false
   Console.print("{against_100(head, Comparison.less.negated())}")  // [100, 100]
 
-  // for (int32_t i = 0; ; i = (i + 1) & 15)
-  ring = loop_head(zero, none, i => i.add(one, :signed).range.bit_and(Range.constant(32, 15)).range)
-  sum = ring.add(one, :signed)
-  Console.print("{ring} {sum.range} {sum.may_overflow}")  // [0, 15] [1, 16] false
-
   // for (int32_t i = 0; ; i = (i + 1) % 10), offered 0 to 9 and then nothing
   digit = loop_head(zero, Range(32, 0, 9), next_digit)
   Console.print("{digit} {digit.add(one, :signed).may_overflow}")  // [0, 9] false
   Console.print("{loop_head(zero, none, next_digit) == Range.of_numbers(32, -9, 9)}")  // true
-
-  // for (int32_t i = 0; i != 100; i++), offered 0 to 100
-  offer = Range(32, 0, 100)
-  offered = loop_head(zero, offer, i => against_100(i, :not_equal).add(one, :signed).range)
-  index = against_100(offered, :not_equal)
-  Console.print("{index} {index.add(one, :signed).may_overflow}")  // [0, 99] false
-  Console.print("{against_100(offered, Comparison.not_equal.negated())}")  // [100, 100]
 }
 ```
 
-**Without a good offer, the `% 10` and `!=` loops still draw false alarms.** With none, the first has -9 to 9, so `a[i]` isn't cleared. The second's body has nearly every word, and `i++` is flagged. The package doesn't guess offers.
+**Without a good offer, some loops draw false alarms,** and the package doesn't guess offers. With none, the `% 10` loop has -9 to 9, so `a[i]` isn't cleared. A loop that ends by `i != 100` has nearly every word in its body, and its `i++` is flagged, unless you offer 0 to 100. A ring index that steps by `(i + 1) & 15` needs no offer to get 0 to 15.
 
 An offer is never taken on trust. Whatever it is, the work ends, no value that the variable really takes is lost, and no real overflow is missed. But a poor offer can give a looser answer than none: offered -5 to 5, the `i < 100` loop's head is -4 to 100.
 
+A round from the tightened head may set a flag that the settled head didn't, or give back words that are outside the head. Those aren't real, so there's no need to widen again.
+
 If a loop changes several variables, widen each of them, and go on until a round changes none. Widening changes each at most four times. Only then tighten them, all from that same last round. A loop inside another is worked afresh, by all four steps, each time that the outer body is.
+
+These are the rules that `head.widen(newer)` follows:
+- If `head` is empty, the result is `newer`.
+- Otherwise it starts from their `join`. If the join's last word isn't `head`'s, it moves up to the end of its half. If its first word isn't `head`'s, it moves down to the start of its half. An end that's already there stays. So the bytes `[5, 5]` widened by `[6, 6]` are `[5, 127]`.
+- If the stretch then goes all the way round, or further, the result is the full range.
 
 ## Working with bits
 None of these calls takes a reading.
@@ -190,7 +142,7 @@ None of these calls takes a reading.
 
 **`known_bits()`** gives a `KnownBits`, or none for an empty range. Its `zeros` are the bits that are 0 in every word, and its `ones` are those that are 1 in every word. Neither has a bit beyond the width. For the bytes `[48, 57]`, they're 192 and 48.
 
-This is a decoder of two-byte UTF-8, which works out `((c & 31) << 6) | (d & 63)`. No step of it sets a flag.
+This is a decoder of two-byte UTF-8, which works out `((c & 31) << 6) | (d & 63)`.
 
 ```stet
 import local/wordrange { Range }
@@ -207,33 +159,37 @@ fn main() {
   shifted = high.range.shift_left(Range.constant(32, 6), :unsigned)
   code = shifted.range.bit_or(low.range)
   Console.print("{code.range}")  // [128, 2047]
-
-  steps = [wide_c, wide_d, high, low, shifted, code]
-  Console.print("{steps.any(step => step.may_overflow or step.may_be_undefined)}")  // false
 }
 ```
 
-## Knowing more can add a warning
-**A narrower operand can give a result that isn't inside the wider one's, and so a new flag at a later step.** That's the price of short results, and it loses no real word.
+## Absolute values
+`abs()` takes no reading, and returns an `Outcome` with exactly the absolute values of a range's signed numbers. So -1000 to 1000 gives 0 to 1000. An empty operand gives the empty range, and `may_be_undefined` is never set.
 
-Take the unsigned `(x & 240) + 15`, which never overflows. If the byte x is 255 or 0, the and gives 240 or 0. The shortest range that has both goes by way of 241 to 255, and those do overflow.
+**Look at `may_overflow` before you drop a test for a negative result.** As on a machine, the least signed number overflows and wraps to itself, so the byte -128 gives -128, which is the word 128. If the operand has that number, so does the result, and the flag is set. So the full range of bytes gives `[0, 128]`. For any other operand, the result lies within 0 to the greatest signed number, and no flag is set.
+
+## Checking a left shift in C
+On a machine, the signed `-1 << 1` is -2, so it sets no flag. But C leaves a left shift of any negative number undefined, even by 0. **A C checker has to look at the left operand's signed bounds, as well as at both flags:**
 
 ```stet
 import local/wordrange { Range }
 
-fn steps(x: Range) -> Text {
-  masked = x.bit_and(Range.constant(8, 240)).range
-  sum = masked.add(Range.constant(8, 15), :unsigned)
-  "{masked} {sum.range} {sum.may_overflow}"
+// Whether C may leave `x << count` undefined, for a signed x.
+fn c_shift_may_be_undefined(x: Range, count: Range) -> Bool {
+  if count.is_empty() { return false }  // The shift never runs.
+  shifted = x.shift_left(count, :signed)
+  may_be_negative = x.bounds(:signed) is some(bounds) and bounds.low < 0
+  may_be_negative or shifted.may_overflow or shifted.may_be_undefined
 }
 
 fn main() {
-  Console.print(steps(Range.full(8)))  // [0, 240] [15, 255] false
-  Console.print(steps(Range(8, 255, 0)))  // [240, 0] [255, 15] true
+  one = Range.constant(32, 1)
+  Console.print("{c_shift_may_be_undefined(Range.constant(32, -1), one)}")  // true
+  Console.print("{c_shift_may_be_undefined(Range.of_numbers(32, -3, 5), one)}")  // true
+  Console.print("{c_shift_may_be_undefined(Range.of_numbers(32, 0, 5), one)}")  // false
 }
 ```
 
-So don't expect a checker's warnings only to shrink as it learns more. That goes for a loop too: a round from the tightened head may set a flag that the settled head didn't, or give back words that are outside the head. Those aren't real, so there's no need to widen again.
+Apply C's integer promotions first, with `extend`, so that a `uint8_t` is a signed `int` from 0 to 255. If the left operand is still unsigned after that, only `may_be_undefined` matters, since C lets it wrap.
 
 ## What's proved
 These hold for every width, every range and both readings, unless they name one.
@@ -254,14 +210,14 @@ These hold for every width, every range and both readings, unless they name one.
 - `pieces` gives each number once, with the lower piece first, and only cuts a range that holds both the least and the greatest number. At least one number lies between two pieces, so the full range is one piece.
 - `widen` gives just the words that its rules above call for. It gives the old range if that covers the newer one, and never otherwise.
 
-**These give the shortest range that there could be.** A range is one unbroken stretch, so even the shortest can have extra words. Assuming `x != 0` leaves -5 to 5 as it was, with 0 still in it.
-- `add`, `subtract`, `negate`, `abs`, `truncate` and `bit_not`, whose ranges have only words that can really come out.
-- `join`, `join_all`, `meet` and `extend`, with a tie going to the lower first word. The order of `join`'s two ranges doesn't matter.
-- `divide` by a constant, and `shift_right` by a constant that's under the width, with the same rule for ties.
-- `assume`, on both sides. A side that can't be made shorter is left unchanged.
-- `assume_masked`, with a tie going to the old range, and then to the lower first word.
+**These calls give the shortest range that there could be.** A range is one unbroken stretch, so even the shortest can have extra words.
+- `add`, `subtract`, `negate`, `abs`, `truncate` and `bit_not` give only words that can really come out.
+- `join`, `join_all`, `meet` and `extend` give a tie to the lower first word. The order of `join`'s two ranges doesn't matter.
+- `divide` by a constant, and `shift_right` by a constant that's under the width, have the same rule for ties.
+- `assume` gives the shortest range on both sides. A side that can't be made shorter is left unchanged.
+- `assume_masked` gives a tie to the old range, and then to the lower first word.
 
-**The rest can be longer than the shortest, but only so much.** These limit a range's `size`, and don't say that it lies inside the interval that it's compared with. It may not: the bytes 0 to 1 times 200 give `[200, 0]`, which is shorter than 0 to 200, but whose unsigned `bounds` are 0 to 255.
+**The rest can be longer than the shortest, but only so much.** These limit a range's `size`, and don't say that it lies inside the interval that it's compared with.
 - A product, a quotient or a shift is no longer than the plain interval from its least exact result to its greatest. A count that's too large is taken as every count from 0 to the width.
 - An and, an or or an xor is no longer than the plain interval from its least real result to its greatest, under either reading. So constants give a constant.
 - If a left shift's counts are all under the width, and the least is n, its result is at least 2^n - 1 words short of the full range.
@@ -281,13 +237,25 @@ These hold for every width, every range and both readings, unless they name one.
 
 **`join_all` keeps up with a long list.** It takes at most 1,000 steps for each range, and 1,000 more, where a step is roughly one pass of a loop. The times in this file are only measured.
 
-The proofs take what the real operations do from the definitions at the end of words.stet and wordrange.stet, `may_shift_by` in shifts.stet, `Comparison.holds` in comparisons.stet, `BitOperation.of` in stretch.stet and `Equality.holds` in masks.stet. An absolute value is `max(x, -x)`, and C's rule for a left shift is `c_defines_shift` in shift_recipe.stet. The rule for and, or and xor is defined at the end of bitwise.stet. proved.stet restates a few of the rules in terms of the language's own integers.
+The proofs rest on these definitions of what a range holds and what the real operations do:
+- words.stet says how numbers wrap, are read, overflow and shift right, in `word_of`, `number_of`, `next_number`, `fits` and `halved`.
+- wordrange.stet says what a range and an outcome hold, in `is_between`, `Range.holds`, `Range.count_below`, `Range.holds_wrapped`, `Range.holds_number` and `Outcome.allows`.
+- sets.stet gives the rule for the shortest range and for ties, in `Range.is_or_beats`.
+- comparisons.stet defines the comparisons, in `Comparison.holds`.
+- shifts.stet says how far a count may shift, in `may_shift_by`.
+- stretch.stet defines and, or and xor on words, in `BitOperation.of`.
+- bitwise.stet gives their rule for ranges, in `Range.holds_stretches` and `Range.is_best_cover`.
+- seams.stet defines the parts in that rule and the halves that widening uses, in `Range.has_in_one_part`, `share_a_half`, `start_of_half` and `end_of_half`.
+- masks.stet defines a bit test's comparison, in `Equality.holds`.
+- shift_recipe.stet gives C's rule for a left shift, in `c_defines_shift`.
+
+An absolute value is `max(x, -x)`. proved.stet restates a few of the rules in terms of the language's own integers, and loop_recipe.stet has the proofs about working a loop.
 
 ## What's only tested
 - Each of the caller's mistakes panics. That's checked at run time, unless the compiler proves that a call can't make the mistake.
-- How a range prints.
-- How tight a loop's ranges are, such as 0 to 15 for the ring index above.
-- That whole loops with other bodies and widths lose no value and miss no overflow. The proofs cover each call in them, and the head.
-- That this file's examples print what they show, and that its `loop_head` and `c_shift_may_be_undefined` are the ones that are proved, in loop_recipe.stet and shift_recipe.stet.
+- A range prints as this file says.
+- A loop's ranges are as tight as this file says, such as 0 to 15 for the ring index.
+- Whole loops with other bodies and widths lose no value and miss no overflow. The proofs cover each call in them, and the head.
+- This file's examples print what they show. Its `loop_head` and `c_shift_may_be_undefined` are the ones that are proved, in loop_recipe.stet and shift_recipe.stet.
 
 Tests also check the operations against a plain model that shares no definition with the proofs. They try every pair of ranges of up to 3 bits, short ranges of 8, 16, 32 and 64 bits, and single words of long ranges at every width.

@@ -1,6 +1,7 @@
 #!/bin/sh
 # Runs each of README.md's examples. It has to print just what the comments after its calls of
-# Console.print say. Then checks that README.md's recipes are the ones that are proved.
+# Console.print say. Then checks that README.md's recipes are the ones that are proved, and that its
+# list of definitions leads to them.
 set -eu
 
 mkdir -p tmp
@@ -30,3 +31,12 @@ for recipe in *_recipe.stet; do
   sed -n "$its_lines" "$folder/code" | grep . > "$folder/proved"
   sed -n "$its_lines" README.md | grep . | diff "$folder/proved" -
 done
+
+# Each definition that the proofs rest on has to be in the file that README.md gives for it.
+grep '^- [a-z_]*\.stet ' README.md > "$folder/definitions"
+while read -r _ file sentence; do
+  for name in $(echo "$sentence" | grep -o '`[^`]*`' | tr -d '`'); do
+    echo "finding $name in $file"
+    grep -qF "spec fn $name(" "$file"
+  done
+done < "$folder/definitions"
