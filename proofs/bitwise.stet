@@ -250,7 +250,6 @@ proof fn neutral_word_keeps_range(a: Range, operation: BitOperation, b: Range) {
   claim a.combined(b, operation) == a
 
   spec neutral: u64 = if operation is :bit_and { max_word(a.width) } else { 0 }
-  prove every y: u64 { b.holds(y) == (y == neutral) }
   prove every x: u64 {
     if a.holds(x) { operation.of(x, neutral) == x }
   } by {

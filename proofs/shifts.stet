@@ -65,8 +65,6 @@ proof fn shifts_leave_a_gap(numbers: Interval, least: Distance, most: Distance, 
   }
 
   spec (step, ratio, steps_around) = (1 << least, 1 << (most - least), 1 << (width - least))
-  shift_of_sum(least, most - least)
-  shift_of_sum(least, width - least)
   spec multipliers = [numbers.low, numbers.low * ratio, numbers.high, numbers.high * ratio]
   prove every i in multipliers, j in multipliers {
     if i * step - j * step < 1 << width { i * step - j * step <= (1 << width) - step }
@@ -87,8 +85,10 @@ proof fn halves_stay_between(
 
   spec (low, high) = (numbers.low, numbers.high)
   claim halved(low, if low < 0 { least } else { most }) <= halved(x, distance) by {
-    // x is no less than the low end after the same shift, and that end is least at an extreme.
+    // x is no less than the low end after the same shift.
     halving_keeps_order(low, x, distance)
+
+    // A negative end is least after the shortest shift, and any other after the longest.
     halving_shrinks(low, least, distance)
     halving_shrinks(low, distance, most)
   }
