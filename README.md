@@ -165,7 +165,7 @@ fn main() {
 ## Absolute values
 `abs()` takes no reading, and returns an `Outcome` with exactly the absolute values of a range's signed numbers. So -1000 to 1000 gives 0 to 1000. An empty operand gives the empty range, and `may_be_undefined` is never set.
 
-**Look at `may_overflow` before you drop a test for a negative result.** As on a machine, the least signed number overflows and wraps to itself, so the byte -128 gives -128, which is the word 128. If the operand has that number, so does the result, and the flag is set. So the full range of bytes gives `[0, 128]`. For any other operand, the result lies within 0 to the greatest signed number, and no flag is set.
+**Look at `may_overflow` before you drop a test for a negative result.** As on a machine, the least signed number overflows and wraps to itself, so the byte -128 gives -128, which is the word 128. If the operand has that number, so does the result, and the flag is set. So the full range of bytes gives `[0, 128]`. If the operand lacks that number, the result lies within 0 to the greatest signed number, and no flag is set.
 
 ## Checking a left shift in C
 On a machine, the signed `-1 << 1` is -2, so it sets no flag. But C leaves a left shift of any negative number undefined, even by 0. **A C checker has to look at the left operand's signed bounds, as well as at both flags:**
@@ -212,10 +212,10 @@ These hold for every width, every range and both readings, unless they name one.
 
 **These calls give the shortest range that there could be.** A range is one unbroken stretch, so even the shortest can have extra words.
 - `add`, `subtract`, `negate`, `abs`, `truncate` and `bit_not` give only words that can really come out.
-- `join`, `join_all`, `meet` and `extend` give a tie to the lower first word. The order of `join`'s two ranges doesn't matter.
+- `join`, `join_all`, `meet` and `extend` break a tie in favor of the lower first word. The order of `join`'s two ranges doesn't matter.
 - `divide` by a constant, and `shift_right` by a constant that's under the width, have the same rule for ties.
 - `assume` gives the shortest range on both sides. A side that can't be made shorter is left unchanged.
-- `assume_masked` gives a tie to the old range, and then to the lower first word.
+- `assume_masked` breaks a tie in favor of the old range, and then of the lower first word.
 
 **The rest can be longer than the shortest, but only so much.** These limit a range's `size`, and don't say that it lies inside the interval that it's compared with.
 - A product, a quotient or a shift is no longer than the plain interval from its least exact result to its greatest. A count that's too large is taken as every count from 0 to the width.
